@@ -1,0 +1,32 @@
+{
+  "name": "Kalpana, an invented lander",
+  "lander": {
+    "dry_kg": 720,
+    "fuel_kg": 1030,
+    "reserve_kg": 25,
+    "throttle": { "min_n": 800, "max_n": 3400 },
+    "specific_impulse_s": 310,
+    "max_sink_m_s": 2.0,
+    "max_ground_speed_m_s": 0.5
+  },
+  "start": { "short_of_site_m": 745000, "altitude_m": 30000, "forward_m_s": 1680 },
+  "phases": [
+    {
+      "name": "rough braking",
+      "seconds": 680,
+      "to": { "short_of_site_m": 31000, "altitude_m": 7400, "forward_m_s": 358, "sink_m_s": 61 }
+    },
+    { "name": "fine braking", "seconds": 180, "to": { "altitude_m": 800 } },
+    { "name": "first hover", "seconds": 12, "to": { "altitude_m": 800 } },
+    { "name": "vertical descent", "seconds": 100, "to": { "altitude_m": 150 } },
+    { "name": "second hover", "seconds": 22, "to": { "altitude_m": 150 } },
+    { "name": "slow descent", "seconds": 55, "to": { "altitude_m": 10, "sink_m_s": 1 } }
+  ],
+  "final_descent_m_s": 1,
+  "sites": [
+    { "name": "Asha", "downrange_m": 0, "crossrange_m": 0, "radius_m": 30 },
+    { "name": "Bela", "downrange_m": 120, "crossrange_m": 90, "radius_m": 25 },
+    { "name": "Charu", "downrange_m": -200, "crossrange_m": -570, "radius_m": 40 },
+    { "name": "Disha", "downrange_m": 3600, "crossrange_m": 1500, "radius_m": 100 }
+  ]
+}

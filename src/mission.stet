@@ -1,0 +1,93 @@
+// The mission file, which describes a lander and its descent. Every number's range is checked here.
+import json { Json }
+import vectors { vec3 }
+import ./moon { State, Vector }
+
+// These ranges are far wider than any lunar landing needs. They keep the arithmetic finite.
+pub type Amount = F64 where 0.0 <= it <= 1e7, "must be from 0 to 10,000,000"
+pub type Positive = F64 where 0.001 <= it <= 1e7, "must be from 0.001 to 10,000,000"
+pub type Offset = F64 where -5e6 <= it <= 5e6, "must be within 5,000 km"
+pub type Crossrange = F64 where -5e5 <= it <= 5e5, "must be within 500 km"
+pub type Speed = F64 where -5000.0 <= it <= 5000.0, "must be within 5,000 m/s"
+pub type Seconds = Int where 1 <= it <= 7200
+pub type Name = Text where is_name(it), "must be one line of text, and not blank"
+
+fn is_name(text: Str) -> Bool {
+  not text.is_blank() and not text.char_list().any(c => c.is_unsafe_to_print())
+}
+
+pub data Throttle { min_n: Positive, max_n: Positive } where min_n <= max_n, "min_n is above max_n"
+
+pub data Lander {
+  dry_kg: Positive,
+  fuel_kg: Positive,  // This includes the reserve.
+  reserve_kg: Amount,
+  throttle: Throttle,
+  specific_impulse_s: F64 where 10.0 <= it <= 10_000.0, "must be from 10 to 10,000",
+  // The hardest touchdown that the legs can take.
+  max_sink_m_s: Positive,
+  max_ground_speed_m_s: Positive,
+} where reserve_kg <= fuel_kg, "reserve_kg is more than fuel_kg"
+
+const standard_gravity = 9.80665
+
+pub fn Lander.exhaust_m_s(self) -> F64 { @specific_impulse_s * standard_gravity }
+
+// A point on the approach, and the velocity there. It's measured from whichever site is the target.
+pub data Gate {
+  altitude_m: Positive,
+  short_of_site_m: Offset = 0.0,
+  forward_m_s: Speed = 0.0,
+  sink_m_s: Speed = 0.0,
+}
+
+pub fn Gate.state(self, site: Vector) -> State {
+  State {
+    position: site + vec3(-@short_of_site_m, 0.0, @altitude_m),
+    velocity: vec3(@forward_m_s, 0.0, -@sink_m_s),
+  }
+}
+
+// A hover is a phase that ends at the gate where it began.
+pub data Phase { name: Name, seconds: Seconds, to: Gate }
+
+pub type Phases = List<Phase>
+  where ends_over_site(it), "must end directly above the site, with no forward speed"
+
+fn ends_over_site(phases: [Phase]) -> Bool {
+  phases.last() is some(last) and last.to.short_of_site_m == 0.0 and last.to.forward_m_s == 0.0
+}
+
+pub data Site { name: Name, downrange_m: Offset, crossrange_m: Crossrange, radius_m: Positive }
+
+pub fn Site.center(self) -> Vector { vec3(@downrange_m, @crossrange_m, 0.0) }
+
+// The first is the primary site.
+pub type Sites = List<Site>
+  where it.size > 0 and has_distinct_names(it), "must list one site or more, with different names"
+
+fn has_distinct_names(sites: [Site]) -> Bool {
+  Set.of(sites.map(site => site.name[..])).size == sites.size
+}
+
+pub data Mission {
+  name: Name,
+  lander: Lander,
+  start: Gate,
+  phases: Phases,
+  final_descent_m_s: Positive,  // After the last phase, the lander sinks at this rate.
+  sites: Sites,
+}
+
+pub Throttle is Json
+pub Lander is Json
+pub Gate is Json
+pub Phase is Json
+pub Site is Json
+pub Mission is Json
+
+pub fn Mission.planned_start(self) -> State { @start.state(@sites[0].center()) }
+
+pub fn parse(source: [u8]) -> Mission {
+  json.decode_strict<Mission>(source, accepts_non_finite: false)
+}

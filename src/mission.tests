@@ -1,0 +1,41 @@
+import ./samples
+
+// Returns what's wrong with the example once part of its text has been replaced.
+fn complaint(part: Str, replacement: Str) -> Text {
+  expect samples.example_json.contains(part)
+  _ = parse(samples.example_json.replace(part, replacement)) catch e { return "{e}" }
+  "nothing"
+}
+
+test "the start is measured from the primary site" {
+  var moved = parse(samples.example_json)
+  moved.sites.swap(0, 1)
+  expect moved.planned_start()
+    == State { position: vec3(-744_880.0, 90.0, 30_000.0), velocity: vec3(1680.0, 0.0, 0.0) }
+}
+
+test "a number that's out of range is refused, with its place" {
+  expect complaint(`"dry_kg": 720`, `"dry_kg": 0`)
+    == `"lander.dry_kg": must be from 0.001 to 10,000,000`
+  expect complaint(`"seconds": 12`, `"seconds": 0`) == `"phases[2].seconds": must be 1 to 7200`
+  expect complaint(`"fuel_kg": 1030`, `"fuel_kg": 1e300`).starts_with(`"lander.fuel_kg"`)
+}
+
+test "a misspelled name is refused" {
+  expect complaint(`"sink_m_s": 61`, `"sink_ms": 61`).contains("Did you mean sink_m_s?")
+}
+
+test "a mission that contradicts itself is refused" {
+  expect complaint(`"min_n": 800`, `"min_n": 3401`) == `"lander.throttle": min_n is above max_n`
+  expect complaint(`"reserve_kg": 25`, `"reserve_kg": 1031`)
+    == `"lander": reserve_kg is more than fuel_kg`
+  expect complaint(`"Bela"`, `"Asha"`)
+    == `"sites": must list one site or more, with different names`
+  expect complaint(`"altitude_m": 10,`, `"altitude_m": 10, "short_of_site_m": 5,`)
+    == `"phases": must end directly above the site, with no forward speed`
+}
+
+test "a name can't hide in a report, or break its lines" {
+  expect complaint(`"Bela"`, each(`" "`, `"a\nb"`, `"\u001b[2J"`))
+    == `"sites[1].name": must be one line of text, and not blank`
+}
