@@ -23,6 +23,18 @@
     { "name": "slow descent", "seconds": 55, "to": { "altitude_m": 10, "sink_m_s": 1 } }
   ],
   "final_descent_m_s": 1,
+  "errors": {
+    "start_position_m": 200,
+    "start_velocity_m_s": 0.2,
+    "thrust_percent": 1,
+    "specific_impulse_percent": 0.3,
+    "pointing_deg": 0.3,
+    "fuel_gauge_kg": 2,
+    "accelerometer_m_s2": { "bias": 0.0005, "noise": 0.01 },
+    "altimeter_m": { "bias": 0.3, "noise": 1, "below_m": 20000 },
+    "velocimeter_m_s": { "bias": 0.05, "noise": 0.1, "below_m": 4000 },
+    "terrain_camera_m": { "bias": 5, "noise": 10, "below_m": 7500 }
+  },
   "sites": [
     { "name": "Asha", "downrange_m": 0, "crossrange_m": 0, "radius_m": 30 },
     { "name": "Bela", "downrange_m": 120, "crossrange_m": 90, "radius_m": 25 },

@@ -21,12 +21,13 @@ pub type Engine {
 }
   claim @fuel_kg >= 0.0
 
-pub fn Engine.new(lander: Lander) -> Engine {
+// `efficiency` scales the specific impulse.
+pub fn Engine.new(lander: Lander, efficiency: F64 = 1.0) -> Engine {
   Engine {
     throttle: lander.throttle,
     fuel_kg: lander.fuel_kg,
     dry_kg: lander.dry_kg,
-    exhaust_m_s: lander.exhaust_m_s(),
+    exhaust_m_s: lander.exhaust_m_s() * efficiency,
   }
 }
 

@@ -70,6 +70,40 @@ fn has_distinct_names(sites: [Site]) -> Bool {
   Set.of(sites.map(site => site.name[..])).size == sites.size
 }
 
+pub type Spread = F64 where 0.0 <= it <= 10_000.0, "must be from 0 to 10,000"
+pub type SmallSpread = F64 where 0.0 <= it <= 20.0, "must be from 0 to 20"
+
+// `bias` is drawn once for each trial and axis, and `noise` for each reading. The sensor gives
+// readings while the lander is below `below_m`.
+pub data Sensor { bias: Spread = 0.0, noise: Spread = 0.0, below_m: Amount = 1e7 }
+
+// The accelerometer works at any altitude.
+pub data Accelerometer { bias: SmallSpread = 0.0, noise: SmallSpread = 0.0 }
+
+// Each error is a standard deviation.
+pub data Errors {
+  // The lander starts this far from where it believes it is, on each axis.
+  start_position_m: Spread = 0.0,
+  start_velocity_m_s: Spread = 0.0,
+  thrust_percent: SmallSpread = 0.0,
+  specific_impulse_percent: SmallSpread = 0.0,
+  pointing_deg: SmallSpread = 0.0,
+  fuel_gauge_kg: Spread = 0.0,
+  accelerometer_m_s2: Accelerometer = Accelerometer {},
+  altimeter_m: Sensor = Sensor {},
+  velocimeter_m_s: Sensor = Sensor {},
+  terrain_camera_m: Sensor = Sensor {},  // This gives the position over the ground.
+}
+
+// The same sensors, with nothing wrong with them.
+pub fn Errors.zeroed(self) -> Errors {
+  Errors {
+    altimeter_m: Sensor { below_m: @altimeter_m.below_m },
+    velocimeter_m_s: Sensor { below_m: @velocimeter_m_s.below_m },
+    terrain_camera_m: Sensor { below_m: @terrain_camera_m.below_m },
+  }
+}
+
 pub data Mission {
   name: Name,
   lander: Lander,
@@ -77,6 +111,7 @@ pub data Mission {
   phases: Phases,
   final_descent_m_s: Positive,  // After the last phase, the lander sinks at this rate.
   sites: Sites,
+  errors: Errors = Errors {},
 }
 
 pub Throttle is Json
@@ -84,6 +119,9 @@ pub Lander is Json
 pub Gate is Json
 pub Phase is Json
 pub Site is Json
+pub Sensor is Json
+pub Accelerometer is Json
+pub Errors is Json
 pub Mission is Json
 
 pub fn Mission.planned_start(self) -> State { @start.state(@sites[0].center()) }

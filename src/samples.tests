@@ -6,3 +6,6 @@ pub const example_json: Str = embed "../examples/kalpana.json"
 pub fn example() -> Mission {
   mission.parse(example_json) catch e { panic("{e}") }
 }
+
+// The example, with no errors.
+pub fn perfect() -> Mission { Mission { ..example(), errors: example().errors.zeroed() } }

@@ -1,0 +1,93 @@
+// The truth of one trial: where the lander really is, and what's really wrong with it.
+import random { Rng }
+import vectors { Vec3, vec3 }
+import ./engine { Engine }
+import ./mission { Errors, Mission, Sensor }
+import ./moon { State, Vector }
+import ./signals { Command, Readings }
+
+// The errors that stay the same throughout a trial.
+data Flaws {
+  thrust_scale: F64,
+  misalignment: Vector,  // a small rotation, in radians about each axis
+  fuel_gauge_kg: F64,
+  accelerometer: Vector,
+  altimeter_m: F64,
+  velocimeter: Vector,
+  terrain_camera: Vector,
+}
+
+pub type World {
+  pub readonly state: State,
+  pub readonly engine: Engine,
+  errors: Errors,
+  flaws: Flaws,
+  last_push: Vector,
+  rng: Rng,
+}
+
+// Every error is drawn even if its spread is zero, so that switching one off leaves the others as
+// they were.
+fn draw(edit rng: Rng, spread: F64) -> F64 { rng.normal() * spread }
+
+fn draw_vector(edit rng: Rng, spread: F64) -> Vector {
+  vec3(draw(edit rng, spread), draw(edit rng, spread), draw(edit rng, spread))
+}
+
+// This is log-normal, so that it's never negative.
+fn draw_scale(edit rng: Rng, percent: F64) -> F64 { draw(edit rng, percent / 100.0).exp() }
+
+pub fn World.new(mission: Mission, take rng: Rng) -> World {
+  errors = mission.errors
+  planned = mission.planned_start()
+  state = State {
+    position: planned.position + draw_vector(edit rng, errors.start_position_m),
+    velocity: planned.velocity + draw_vector(edit rng, errors.start_velocity_m_s),
+  }
+
+  engine = Engine(mission.lander, draw_scale(edit rng, errors.specific_impulse_percent))
+  flaws = Flaws {
+    thrust_scale: draw_scale(edit rng, errors.thrust_percent),
+    misalignment: draw_vector(edit rng, errors.pointing_deg.to_radians()),
+    fuel_gauge_kg: draw(edit rng, errors.fuel_gauge_kg),
+    accelerometer: draw_vector(edit rng, errors.accelerometer_m_s2.bias),
+    altimeter_m: draw(edit rng, errors.altimeter_m.bias),
+    velocimeter: draw_vector(edit rng, errors.velocimeter_m_s.bias),
+    terrain_camera: draw_vector(edit rng, errors.terrain_camera_m.bias),
+  }
+
+  World { state, engine, errors, flaws, last_push: Vec3.zero(), rng }
+}
+
+// Flies for one tick. Returns the thrust that the engine really gave, or none if its tank was
+// empty.
+pub fn World.advance(edit self, command: Command) -> F64? {
+  claim if result is some(thrust_n) { @engine.throttle.min_n <= thrust_n <= @engine.throttle.max_n }
+  claim (result is none) == (old @engine.fuel_kg == 0.0)
+  claim @engine.throttle == old @engine.throttle
+
+  burn = @engine.burn(command.thrust_n * @flaws.thrust_scale)
+  direction = (command.direction + @flaws.misalignment.cross(command.direction)).normalize_or_zero()
+  @last_push = direction * ((burn?.speed_gained_m_s else 0.0) / moon.tick_s)
+  @state = @state.after_tick(@last_push)
+  burn?.thrust_n
+}
+
+fn World.is_in_range(self, sensor: Sensor) -> Bool { @state.altitude_m() < sensor.below_m }
+
+pub fn World.measure(edit self) -> Readings {
+  push =
+    @last_push + @flaws.accelerometer + draw_vector(edit @rng, @errors.accelerometer_m_s2.noise)
+  altitude_m = @state.altitude_m() + @flaws.altimeter_m + draw(edit @rng, @errors.altimeter_m.noise)
+  velocity =
+    @state.velocity + @flaws.velocimeter + draw_vector(edit @rng, @errors.velocimeter_m_s.noise)
+  position =
+    @state.position + @flaws.terrain_camera + draw_vector(edit @rng, @errors.terrain_camera_m.noise)
+  Readings {
+    push,
+    altitude_m: if @is_in_range(@errors.altimeter_m) { altitude_m } else { none },
+    velocity: if @is_in_range(@errors.velocimeter_m_s) { velocity } else { none },
+    ground_position: if @is_in_range(@errors.terrain_camera_m) { position.xy() } else { none },
+    fuel_kg: max(@engine.fuel_kg + @flaws.fuel_gauge_kg, 0.0),
+  }
+}

@@ -1,0 +1,78 @@
+import ./mission { Gate }
+import ./samples
+
+const straight_up = Command { thrust_n: 2000.0, direction: vec3(0.0, 0.0, 1.0) }
+
+fn starting_at(altitude_m: F64, take plan: Mission) -> Mission {
+  plan.start = Gate { altitude_m: mission.Positive(altitude_m) }
+  plan.errors.start_position_m = 0.0
+  plan
+}
+
+fn root_mean_square(values: [F64]) -> F64 { (values.sum(x => x * x) / F64(values.size)).sqrt() }
+
+test "each sensor is silent until the lander is low enough" {
+  altitude_m = each(20_001.0, 19_999.0, 7501.0, 7499.0, 4001.0, 3999.0)
+  var world = World(starting_at(altitude_m, samples.example()), random.new(1))
+  readings = world.measure()
+  expect (readings.altitude_m is not none) == (altitude_m < 20_000.0)
+  expect (readings.ground_position is not none) == (altitude_m < 7500.0)
+  expect (readings.velocity is not none) == (altitude_m < 4000.0)
+}
+
+test "perfect sensors read the truth" {
+  var world = World(starting_at(100.0, samples.perfect()), random.new(1))
+  expect world.advance(straight_up) == 2000.0
+  readings = world.measure()
+  expect readings.altitude_m == world.state.altitude_m()
+  expect readings.velocity == world.state.velocity
+  expect readings.ground_position == world.state.position.xy()
+  expect readings.fuel_kg == world.engine.fuel_kg
+  expect readings.push.z.is_near(2000.0 / 1750.0, 1e-3)
+}
+
+// Each source of error, as a user would measure it in a world that has just flown for one tick.
+table Symptom    | spread: F64 {
+  start_velocity | 0.2
+  thrust         | 0.01
+  impulse        | 0.003
+  pointing       | 0.005236
+  gauge          | 2.0
+  accelerometer  | 0.010012  // bias and noise together, here and below
+  altimeter      | 1.044
+  velocimeter    | 0.1118
+  terrain_camera | 11.18
+}
+
+fn observe(symptom: Symptom, take world: World) -> F64 {
+  start = world.state
+  thrust_n = world.advance(straight_up) else panic("the tank is full")
+  readings = world.measure()
+  match symptom {
+    :start_velocity => start.velocity.y
+    :thrust => thrust_n / 2000.0 - 1.0
+    :impulse => thrust_n * 0.25 / (1030.0 - world.engine.fuel_kg) / (310.0 * 9.80665) - 1.0
+    :pointing => world.last_push.x / world.last_push.z
+    :gauge => readings.fuel_kg - world.engine.fuel_kg
+    :accelerometer => readings.push.x - world.last_push.x
+    :altimeter => (readings.altitude_m else panic("in range")) - world.state.altitude_m()
+    :velocimeter => (readings.velocity?.x else panic("in range")) - world.state.velocity.x
+    :terrain_camera => (readings.ground_position?.y else panic("in range")) - world.state.position.y
+  }
+}
+
+test "each error has the spread that the mission gives it" {
+  symptom = each(Symptom.all)
+  plan = starting_at(100.0, samples.example())
+  errors = List.filled_by(2000, i => observe(symptom, World(plan, random.stream(1, i))))
+  expect (root_mean_square(errors) / symptom.spread).is_near(1.0, 0.05)
+}
+
+test "an engine that runs strong or weak still stays in its range" (seed: u16) {
+  var plan = samples.example()
+  plan.errors.thrust_percent = 20.0
+  var world = World(plan, random.new(seed))
+  for thrust_n in [800.0, 3400.0] {
+    expect world.advance(Command { ..straight_up, thrust_n }) is some(n) and 800.0 <= n <= 3400.0
+  }
+}
