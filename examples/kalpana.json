@@ -1,8 +1,8 @@
 {
   "name": "Kalpana, an invented lander",
   "lander": {
-    "dry_kg": 720,
-    "fuel_kg": 1030,
+    "dry_kg": 785,
+    "fuel_kg": 965,
     "reserve_kg": 25,
     "throttle": { "min_n": 800, "max_n": 3400 },
     "specific_impulse_s": 310,

@@ -15,7 +15,7 @@ test "emptying the tank gains what the rocket equation says, at any thrust" {
     ticks += 1
   }
 
-  expect gained_m_s.is_near(310.0 * 9.80665 * (1750.0 / 720.0).ln(), 1e-6)
-  expect (F64(ticks) * moon.tick_s).is_near(1030.0 * 310.0 * 9.80665 / thrust_n, moon.tick_s)
+  expect gained_m_s.is_near(310.0 * 9.80665 * (1750.0 / 785.0).ln(), 1e-6)
+  expect (F64(ticks) * moon.tick_s).is_near(965.0 * 310.0 * 9.80665 / thrust_n, moon.tick_s)
   expect engine.fuel_kg == 0.0
 }

@@ -15,10 +15,10 @@ test "the start is measured from the primary site" {
 }
 
 test "a number that's out of range is refused, with its place" {
-  expect complaint(`"dry_kg": 720`, `"dry_kg": 0`)
+  expect complaint(`"dry_kg": 785`, `"dry_kg": 0`)
     == `"lander.dry_kg": must be from 0.001 to 10,000,000`
   expect complaint(`"seconds": 12`, `"seconds": 0`) == `"phases[2].seconds": must be 1 to 7200`
-  expect complaint(`"fuel_kg": 1030`, `"fuel_kg": 1e300`).starts_with(`"lander.fuel_kg"`)
+  expect complaint(`"fuel_kg": 965`, `"fuel_kg": 1e300`).starts_with(`"lander.fuel_kg"`)
 }
 
 test "a misspelled name is refused" {
@@ -27,7 +27,7 @@ test "a misspelled name is refused" {
 
 test "a mission that contradicts itself is refused" {
   expect complaint(`"min_n": 800`, `"min_n": 3401`) == `"lander.throttle": min_n is above max_n`
-  expect complaint(`"reserve_kg": 25`, `"reserve_kg": 1031`)
+  expect complaint(`"reserve_kg": 25`, `"reserve_kg": 966`)
     == `"lander": reserve_kg is more than fuel_kg`
   expect complaint(`"Bela"`, `"Asha"`)
     == `"sites": must list one site or more, with different names`

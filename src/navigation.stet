@@ -6,7 +6,7 @@ import ./signals { Readings }
 
 // The filter doesn't estimate biases. It treats one as noise that adds up over this long, which
 // keeps it listening to the other sensors.
-const bias_memory_s = 100.0
+const bias_memory_s = 20.0
 
 // No reading is trusted completely, so the filter never divides by zero.
 const least_variance = 1e-12

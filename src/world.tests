@@ -51,7 +51,7 @@ fn observe(symptom: Symptom, take world: World) -> F64 {
   match symptom {
     :start_velocity => start.velocity.y
     :thrust => thrust_n / 2000.0 - 1.0
-    :impulse => thrust_n * 0.25 / (1030.0 - world.engine.fuel_kg) / (310.0 * 9.80665) - 1.0
+    :impulse => thrust_n * 0.25 / (965.0 - world.engine.fuel_kg) / (310.0 * 9.80665) - 1.0
     :pointing => world.last_push.x / world.last_push.z
     :gauge => readings.fuel_kg - world.engine.fuel_kg
     :accelerometer => readings.push.x - world.last_push.x

@@ -1,0 +1,40 @@
+// What the software on board is told before the flight, and where it is in that plan.
+import ./mission { Errors, Lander, Mission, Phases, Positive }
+import ./moon { State, Vector }
+
+pub data Briefing {
+  lander: Lander,
+  start: State,
+  phases: Phases,
+  final_descent_m_s: Positive,
+  sites: List<Vector>,  // only their centers
+  errors: Errors,
+}
+
+pub fn Briefing.new(plan: Mission) -> Briefing {
+  Briefing {
+    lander: plan.lander,
+    start: plan.planned_start(),
+    phases: plan.phases,
+    final_descent_m_s: plan.final_descent_m_s,
+    sites: plan.sites.map(site => site.center()),
+    errors: plan.errors,
+  }
+}
+
+// The part of the flight that's being flown. `phase` is an index into the phases, and one past the
+// last of them is the final descent, which has no set time.
+pub data Leg { site: Int, phase: Int, ticks_left: Int }
+
+pub fn Briefing.is_final(self, leg: Leg) -> Bool { leg.phase == @phases.size }
+
+// The whole of a phase, as planned.
+pub fn Briefing.leg(self, site: Int, phase: Int) -> Leg {
+  seconds = if phase == @phases.size { 0 } else { @phases[phase].seconds }
+  Leg { site, phase, ticks_left: seconds * moon.ticks_per_second }
+}
+
+pub fn Leg.seconds_left(self) -> F64 { F64(@ticks_left) * moon.tick_s }
+
+// Where a leg ends. The final descent has no gate.
+pub fn Briefing.gate(self, leg: Leg) -> State { @phases[leg.phase].to.state(@sites[leg.site]) }

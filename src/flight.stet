@@ -1,0 +1,82 @@
+// Flies one trial, by passing commands and readings between the pilot and the world.
+import random
+import ./briefing { Briefing, Leg }
+import ./mission { Mission }
+import ./moon { State, Vector }
+import ./pilot { Pilot }
+import ./world { World }
+
+// A flight is given up once it has overrun its phases by more than a low orbit, or has strayed so
+// far to one side that it nears a pole of the coordinates.
+const overrun_s = 7200
+const corridor_m = 2e6
+
+// How things really stand at one instant.
+pub data Truth { seconds: F64, state: State, fuel_kg: F64 }
+
+fn truth_of(world: World, ticks: Int) -> Truth {
+  Truth { seconds: F64(ticks) * moon.tick_s, state: world.state, fuel_kg: world.engine.fuel_kg }
+}
+
+// The instant within a tick at which the lander reached the ground.
+fn contact(above: Truth, below: Truth) -> Truth {
+  share = above.state.altitude_m() / (above.state.altitude_m() - below.state.altitude_m())
+  Truth {
+    seconds: above.seconds + share * moon.tick_s,
+    state: above.state.mix(below.state, share),
+    fuel_kg: above.fuel_kg + share * (below.fuel_kg - above.fuel_kg),
+  }
+}
+
+// The flight at one whole second.
+pub data Sample {
+  truth: Truth,
+  estimate: State,
+  gauge_kg: F64,
+  leg: Leg,
+  thrust_n: F64?,  // none once the tank is empty
+  direction: Vector,
+}
+
+pub data Ending {
+  truth: Truth,
+  is_on_ground: Bool,  // false if the flight was given up
+  site: Int,           // the last one that the lander was aiming for
+}
+
+pub data Flight { samples: List<Sample>, ending: Ending }
+
+// A trial's errors depend only on the seed and its number.
+pub fn fly(plan: Mission, seed: Int, trial: Int) -> Flight {
+  // The pilot is told nothing but what the sensors have just read.
+  claim before Pilot.observe(_, told) {
+    last World.measure returned measured and identical(measured, told)
+  }
+
+  var world = World(plan, random.stream(seed, trial)), pilot = Pilot(Briefing(plan))
+  var samples = List<Sample>(), now = truth_of(world, 0)
+  var is_on_ground = now.state.altitude_m() <= 0.0  // An error can put the start below the ground.
+  tick_limit = (plan.phases.sum(phase => phase.seconds) + overrun_s) * moon.ticks_per_second
+  for tick in 0..tick_limit {
+    if is_on_ground or now.state.position.y.abs() > corridor_m { break }
+    command = pilot.steer()
+    thrust_n = world.advance(command)
+    if tick % moon.ticks_per_second == 0 {
+      samples.push(Sample {
+        truth: now,
+        estimate: pilot.estimate(),
+        gauge_kg: pilot.fuel_kg,
+        leg: pilot.leg,
+        thrust_n,
+        direction: command.direction,
+      })
+    }
+
+    next = truth_of(world, tick + 1)
+    is_on_ground = next.state.altitude_m() <= 0.0
+    now = if is_on_ground { contact(now, next) } else { next }
+    if not is_on_ground { pilot.observe(world.measure()) }
+  }
+
+  Flight { samples, ending: Ending { truth: now, is_on_ground, site: pilot.leg.site } }
+}

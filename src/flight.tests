@@ -1,0 +1,95 @@
+import vectors { vec3 }
+import ./mission { Gate, Phase }
+import ./samples
+
+test "with no errors, the lander passes each gate on time and settles on the site" {
+  plan = samples.perfect()
+  flown = fly(plan, 1, 1)
+  var second = 0
+  for phase in plan.phases {
+    second += phase.seconds
+    state = flown.samples[second].truth.state
+    gate = phase.to.state(plan.sites[0].center())
+    expect (state.position - gate.position).length() < 0.05
+    expect (state.velocity - gate.velocity).length() < 0.01
+  }
+
+  end = flown.ending.truth
+  expect flown.ending.is_on_ground and end.state.position.length() < 0.001
+  expect end.state.sink_m_s().is_near(1.0, 0.001) and end.seconds.is_near(1049.0 + 10.0, 0.01)
+}
+
+test "a hover burns what the rocket equation says" {
+  flown = fly(samples.perfect(), 1, 1)
+  mass_kg = 785.0 + flown.samples[972].truth.fuel_kg
+  expected_kg = mass_kg * (-1.624 * 22.0 / (310.0 * 9.80665)).exp() - 785.0
+  expect flown.samples[972 + 22].truth.fuel_kg.is_near(expected_kg, 0.01)
+}
+
+test "replanning corrects errors of hundreds of meters to within the camera's bias" {
+  end = fly(samples.example(), 1, each(1..=20)).ending.truth.state
+  expect end.position.length() < 20.0
+  expect end.sink_m_s().is_near(1.0, 0.25) and end.ground_speed_m_s() < 0.3
+}
+
+test "the lander steers by its estimate, and not by the truth" {
+  var plan = samples.perfect()
+  plan.errors.start_position_m = 200.0
+  plan.errors.terrain_camera_m.below_m = 0.0
+  flown = fly(plan, 1, each(1..=3))
+  unknown = flown.samples[0].truth.state.position - plan.planned_start().position
+  last = flown.samples.last() else panic("it flew")
+  expect last.estimate.position.xy().length() < 0.01
+  expect flown.ending.truth.state.position.xy().length() > 0.8 * unknown.xy().length() > 20.0
+}
+
+test "thrust stays in its range until the tank is empty, even if the plan asks for more or less" {
+  var plan = samples.example()
+  plan.lander.throttle = each(
+    mission.Throttle { min_n: 800.0, max_n: 2900.0 },
+    mission.Throttle { min_n: 2000.0, max_n: 3400.0 },
+  )
+  limits = plan.lander.throttle
+  flown = fly(plan, 1, 1)
+  expect flown.samples.any(
+    sample => sample.thrust_n == limits.min_n or sample.thrust_n == limits.max_n
+  )
+  for sample in flown.samples {
+    match sample.thrust_n {
+      some(thrust_n) => expect limits.min_n <= thrust_n <= limits.max_n
+      none => expect sample.truth.fuel_kg == 0.0
+    }
+
+    expect sample.direction.length().is_near(1.0, 1e-12)
+  }
+}
+
+test "a lander that runs dry falls to the ground" {
+  var plan = samples.perfect()
+  plan.lander.fuel_kg = 600.0
+  ending = fly(plan, 1, 1).ending
+  expect ending.is_on_ground and ending.truth.fuel_kg == 0.0
+  expect ending.truth.state.sink_m_s() > 50.0
+}
+
+test "a lander that's left in orbit is given up" {
+  var plan = samples.perfect()
+  plan.lander.reserve_kg = 0.0
+  plan.lander.fuel_kg = 0.1
+  ending = fly(plan, 1, 1).ending
+  expect not ending.is_on_ground and ending.truth.seconds == 1049.0 + 7200.0
+}
+
+test "a lander that starts below the ground has already hit it" {
+  var plan = samples.example()
+  plan.start.altitude_m = 1.0
+  flights = List.filled_by(10, trial => fly(plan, 1, trial))
+  expect flights.any(flown => flown.samples.is_empty() and flown.ending.is_on_ground)
+}
+
+test "a seed and a trial's number repeat a flight exactly" {
+  plan = samples.example()
+  expect fly(plan, 7, 3) == fly(plan, 7, 3)
+  expect fly(plan, 7, 3).ending != fly(plan, 7, 4).ending
+  expect fly(plan, 7, 3).ending != fly(plan, 8, 3).ending
+}
