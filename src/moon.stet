@@ -3,7 +3,7 @@
 // In every vector, x is downrange, y is crossrange and z is up. A position's x and y are meters
 // along the ground, like a longitude and a latitude whose equator is the approach track, and its z
 // is the altitude.
-import vectors { Vec3, vec3 }
+import vectors { Vec2, Vec3, vec2, vec3 }
 
 pub type Vector = Vec3<F64>
 
@@ -13,6 +13,11 @@ const gravitational_parameter = 4.9028e12  // m³/s²
 // The flight is integrated, measured and replanned once in each tick.
 pub const ticks_per_second = 4
 pub const tick_s = 1.0 / F64(ticks_per_second)
+
+// The meters downrange and crossrange from one position to another that's near it.
+pub fn ground_offset(from: Vector, to: Vector) -> Vec2<F64> {
+  vec2((to.x - from.x) * (from.y / radius_m).cos(), to.y - from.y)
+}
 
 pub data State { position: Vector, velocity: Vector }
 

@@ -1,0 +1,91 @@
+// Gives each flight its one outcome, and says which of two flights ended worse.
+import vectors { Vec2 }
+import ./flight { Ending }
+import ./mission { Lander, Mission }
+import ./moon
+
+pub table Outcome | severity: Int | label: Str {
+  safe            | 0             | "landed safely"
+  into_reserve    | 1             | "landed, but used the reserve"
+  off_site        | 2             | "landed outside the site"
+  crashed         | 4             | "crashed under power"
+  out_of_fuel     | 4             | "ran out of fuel and crashed"
+  never_landed    | 5             | "never reached the ground"
+}
+
+pub data Touchdown {
+  sink_m_s: F64,
+  ground_speed_m_s: F64,
+  offset_m: Vec2<F64>,  // from the center of the site that the lander was aiming for
+  is_on_site: Bool,
+}
+
+fn touchdown_of(plan: Mission, ending: Ending) -> Touchdown? {
+  if not ending.is_on_ground { return none }
+  state = ending.truth.state
+  site = plan.sites[ending.site]
+  offset_m = moon.ground_offset(site.center(), state.position)
+  Touchdown {
+    sink_m_s: state.sink_m_s(),
+    ground_speed_m_s: state.ground_speed_m_s(),
+    offset_m,
+    is_on_site: offset_m.length() <= site.radius_m,
+  }
+}
+
+// The first fault that applies decides. Each test is worded so that a NaN would fail it.
+fn classify(lander: Lander, touchdown: Touchdown?, fuel_kg: F64) -> Outcome {
+  spec is_soft = touchdown is some(it)
+    and it.sink_m_s <= lander.max_sink_m_s
+    and it.ground_speed_m_s <= lander.max_ground_speed_m_s
+  spec is_well_placed = touchdown is some(it) and it.is_on_site
+
+  claim (result == :safe) == (is_soft and is_well_placed and fuel_kg >= lander.reserve_kg)
+
+  // No crash is passed off as a landing of any kind.
+  claim (result is :crashed | :out_of_fuel) == (touchdown is not none and not is_soft)
+  claim (result == :never_landed) == (touchdown is none)
+
+  landing = touchdown else return :never_landed
+  if not (landing.sink_m_s <= lander.max_sink_m_s
+      and landing.ground_speed_m_s <= lander.max_ground_speed_m_s) {
+    return if fuel_kg > 0.0 { :crashed } else { :out_of_fuel }
+  }
+
+  if not landing.is_on_site { return :off_site }
+  if fuel_kg >= lander.reserve_kg { :safe } else { :into_reserve }
+}
+
+pub data Verdict {
+  outcome: Outcome,
+  site: Int,
+  touchdown: Touchdown?,
+  margin_kg: F64,  // the fuel that's left, less the reserve
+}
+
+pub fn judge(plan: Mission, ending: Ending) -> Verdict {
+  touchdown = touchdown_of(plan, ending)
+  Verdict {
+    outcome: classify(plan.lander, touchdown, ending.truth.fuel_kg),
+    site: ending.site,
+    touchdown,
+    margin_kg: ending.truth.fuel_kg - plan.lander.reserve_kg,
+  }
+}
+
+// Orders verdicts of the same severity: a faster crash, a wider miss, or else less fuel is worse.
+fn Verdict.badness(self) -> F64 {
+  match (@outcome, @touchdown) {
+    (:crashed | :out_of_fuel, some(landing)) => landing.sink_m_s.hypot(landing.ground_speed_m_s)
+    (:off_site, some(landing)) => landing.offset_m.length()
+    else => -@margin_kg
+  }
+}
+
+pub fn Verdict.is_worse_than(self, other: Verdict) -> Bool {
+  if @outcome.severity != other.outcome.severity {
+    return @outcome.severity > other.outcome.severity
+  }
+
+  @badness() > other.badness()
+}
