@@ -1,4 +1,3 @@
-import vectors { vec3 }
 import ./mission { Gate, Phase }
 import ./samples
 

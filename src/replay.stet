@@ -1,0 +1,84 @@
+// Shows one flight as a timeline.
+import ./flight { Flight, Sample }
+import ./layout { columns, fixed }
+import ./mission { Mission, Seconds }
+import ./moon { State }
+import ./outcome
+
+pub fn phase_name(plan: Mission, phase: Int) -> Text {
+  if phase == plan.phases.size { "final descent" } else { plan.phases[phase].name }
+}
+
+// What's new at this second of the flight.
+fn events_at(plan: Mission, flown: Flight, second: Int) -> List<Text> {
+  sample = flown.samples[second]
+  earlier = flown.samples.get(second - 1)
+  var events = List<Text>()
+  if earlier?.leg.phase != sample.leg.phase { events.push(phase_name(plan, sample.leg.phase)) }
+  if sample.thrust_n is none and earlier?.thrust_n is not none { events.push("tank empty") }
+  events
+}
+
+// The rows come closer together toward the end, where the flight is decided.
+fn usual_spacing(seconds_left: Int) -> Int {
+  match seconds_left {
+    0..=40 => 10
+    41..=240 => 30
+    241..=1200 => 100
+    else => 600
+  }
+}
+
+fn motion_cells(plan: Mission, seconds: Text, state: State, site: Int) -> List<Text> {
+  [
+    seconds,
+    fixed(state.altitude_m(), 1),
+    fixed(moon.ground_offset(plan.sites[site].center(), state.position).length(), 1),
+    fixed(state.ground_speed_m_s(), 2),
+    fixed(state.sink_m_s(), 2),
+  ]
+}
+
+fn row(plan: Mission, sample: Sample, events: [Text]) -> List<Text> {
+  truth = sample.truth
+  tilt = sample.direction.xy().length().atan2(sample.direction.z).to_degrees()
+  var cells = motion_cells(plan, fixed(truth.seconds, 0), truth.state, sample.leg.site)
+  cells.append([
+    fixed(truth.fuel_kg, 1),
+    if sample.thrust_n is some(thrust_n) { fixed(thrust_n, 0) } else { "off" },
+    if sample.thrust_n is none { "" } else { fixed(tilt, 0) },
+    fixed((sample.estimate.position - truth.state.position).length(), 1),
+    events.join("; "),
+  ])
+
+  cells
+}
+
+// Shows the true flight, with a row for each event, and one each `spacing` seconds.
+pub fn timeline(plan: Mission, flown: Flight, spacing: Seconds?) -> Text {
+  var rows: List<List<Text>> = [
+    ["time", "altitude", "to site", "speed", "sink", "fuel", "thrust", "tilt", "nav error"],
+    ["s", "m", "m", "m/s", "m/s", "kg", "N", "deg", "m"],
+  ]
+
+  for second, sample in flown.samples {
+    events = events_at(plan, flown, second)
+    is_due = second % (spacing else usual_spacing(flown.samples.size - second)) == 0
+    if is_due or not events.is_empty() { rows.push(row(plan, sample, events)) }
+  }
+
+  end = flown.ending
+  event = if end.is_on_ground { "touchdown" } else { "given up" }
+  var last = motion_cells(plan, fixed(end.truth.seconds, 1), end.truth.state, end.site)
+  last.append([fixed(end.truth.fuel_kg, 1), "", "", "", event])
+  rows.push(last)
+  columns(rows, [9])
+}
+
+pub fn replay(plan: Mission, seed: Int, trial: Int, spacing: Seconds?) -> Text {
+  flown = flight.fly(plan, seed, trial)
+  verdict = outcome.judge(plan, flown.ending)
+  site = plan.sites[verdict.site].name
+  "Trial {trial} of seed {seed}, aiming for {site}: {verdict.outcome.label}\n"
+    + timeline(plan, flown, spacing)
+}
