@@ -1,0 +1,74 @@
+// Flies many trials, and counts how they ended.
+import parallel
+import ./flight { Flight }
+import ./mission { Mission }
+import ./outcome { Outcome, Verdict }
+
+// Trials are numbered from 1. The limit keeps their results in memory.
+pub type TrialNumber = Int where 1 <= it <= 1_000_000
+
+// What's kept of a flight. The rest can be had by flying it again.
+pub data Trial {
+  number: Int,
+  verdict: Verdict,
+  burned_kg: List<F64?>,  // by phase, with the final descent last, or none if it wasn't flown
+}
+
+fn burned_by_phase(plan: Mission, flown: Flight) -> List<F64?> {
+  var burned_kg = List<F64?>.filled(plan.phases.size + 1, none)
+  for second, sample in flown.samples {
+    later = flown.samples.get(second + 1)?.truth else flown.ending.truth
+    edit total = burned_kg[sample.leg.phase]
+    total = (total else 0.0) + sample.truth.fuel_kg - later.fuel_kg
+  }
+
+  burned_kg
+}
+
+pub fn fly_trial(plan: Mission, seed: Int, number: Int) -> Trial {
+  claim result.number == number
+
+  flown = flight.fly(plan, seed, number)
+  Trial {
+    number,
+    verdict: outcome.judge(plan, flown.ending),
+    burned_kg: burned_by_phase(plan, flown),
+  }
+}
+
+pub fn fly_trials(plan: Mission, seed: Int, count: TrialNumber) -> List<Trial> {
+  // No trial is dropped or repeated, however it ends.
+  claim result.size == count
+  claim every i, trial in result { trial.number == i + 1 }
+
+  parallel.filled_by(count, i => fly_trial(plan, seed, i + 1))
+}
+
+// Returns how many trials had each outcome, in the order of `Outcome.all`.
+pub fn tally(trials: [Trial]) -> List<Int> {
+  claim result.size == Outcome.all.size and result.sum() == trials.size
+  claim every kind: Outcome {
+    result[Int(kind)] == trials.count(it => it.verdict.outcome == kind)
+  }
+
+  var counts = List.filled(Outcome.all.size, 0)
+  for trial in trials { counts[Int(trial.verdict.outcome)] += 1 }
+  counts
+}
+
+// Returns the index of the worst trial, or of the first of several that are as bad.
+pub fn find_worst(trials: [Trial]) -> Int {
+  require trials.size > 0
+
+  claim 0 <= result < trials.size
+  claim every trial in trials {
+    trial.verdict.outcome.severity <= trials[result].verdict.outcome.severity
+  }
+
+  var worst = 0
+  for i, trial in trials {
+    if trial.verdict.is_worse_than(trials[worst].verdict) { worst = i }
+  }
+
+  worst
+}
