@@ -1,12 +1,4 @@
-import ./samples
-
-// So little fuel and so poor a camera that trials end in several ways.
-fn risky() -> Mission {
-  var plan = samples.example()
-  plan.errors.specific_impulse_percent = 5.0
-  plan.errors.terrain_camera_m.bias = 20.0
-  plan
-}
+import ./samples { risky }
 
 test "trials flown side by side are those that would be flown alone" {
   trials = fly_trials(risky(), 5, 12)

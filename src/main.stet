@@ -2,14 +2,20 @@
 import cli
 import io
 import system
+import ./campaign { TrialNumber }
 import ./mission { Seconds }
 import ./replay
+import ./report
 
 // Rehearses a lunar landing that a mission file describes.
 type Command =
+  | run(mission: cli.File, RunOptions)  // fly many trials, and report on them
   | replay(mission: cli.File, trial: TrialNumber, ReplayOptions)  // show one trial's flight
 
-type TrialNumber = Int where 1 <= it <= 1_000_000
+data RunOptions {
+  trials: TrialNumber = 1000,  // how many trials to fly
+  seed: Int = 1,               // the same seed gives the same trials
+}
 
 data ReplayOptions {
   seed: Int = 1,    // the seed of the run that the trial belongs to
@@ -17,6 +23,7 @@ data ReplayOptions {
 }
 
 Command is cli.Cli
+RunOptions is cli.Cli
 ReplayOptions is cli.Cli { every as "--every SECONDS" }
 
 data BadMission { message: Text }
@@ -28,6 +35,7 @@ fn load(file: cli.File) -> mission.Mission {
 
 fn carry_out(command: Command) -> Text {
   match command {
+    :run(file, options) => report.run(load(file), options.seed, options.trials)
     :replay(file, trial, options) => replay.replay(load(file), options.seed, trial, options.every)
   }
 }

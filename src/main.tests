@@ -10,6 +10,13 @@ fn refusal(message: Str) -> CommandResult {
   CommandResult { exit_code: 2, stderr: "lunar-descent: {message}\n" }
 }
 
+test "run flies the trials that are asked for" with scenarios {
+  with_tool(() => {
+    expect run_command("run m.json --trials 3 --seed -4")
+      == CommandResult { stdout: report.run(samples.example(), -4, 3) }
+  })
+}
+
 test "replay shows the trial that's asked for" with scenarios {
   with_tool(() => {
     expect run_command("replay m.json 3 --seed 9 --every 500")
@@ -28,7 +35,13 @@ test "a mission that's missing or wrong is refused" with scenarios {
 
 test "a wrong command line is refused" with scenarios {
   with_tool(() => {
-    for arguments in ["", "replay m.json", "replay m.json 0", "replay m.json 1 --every 0"] {
+    for arguments in [
+      "",
+      "run m.json --trials 0",
+      "replay m.json",
+      "replay m.json 0",
+      "replay m.json 1 --every 0",
+    ] {
       result = run_command(arguments)
       expect result.exit_code == 2 and result.stdout == ""
     }

@@ -126,6 +126,8 @@ pub Mission is Json
 
 pub fn Mission.planned_start(self) -> State { @start.state(@sites[0].center()) }
 
+pub fn Mission.without_errors(self) -> Mission { Mission { ..self, errors: @errors.zeroed() } }
+
 pub fn parse(source: [u8]) -> Mission {
   json.decode_strict<Mission>(source, accepts_non_finite: false)
 }

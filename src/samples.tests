@@ -1,4 +1,4 @@
-// Missions for the tests to fly.
+// Missions for the tests to fly, and a helper for reading reports.
 import ./mission { Mission }
 
 pub const example_json: Str = embed "../examples/kalpana.json"
@@ -8,4 +8,21 @@ pub fn example() -> Mission {
 }
 
 // The example, with no errors.
-pub fn perfect() -> Mission { Mission { ..example(), errors: example().errors.zeroed() } }
+pub fn perfect() -> Mission { example().without_errors() }
+
+// Its engine and its camera vary so much that trials end in several ways.
+pub fn risky() -> Mission {
+  var plan = example()
+  plan.errors.specific_impulse_percent = 5.0
+  plan.errors.terrain_camera_m.bias = 20.0
+  plan
+}
+
+// The rest of the report's first line that begins with this label, split into words.
+pub fn cells(report: Str, label: Str) -> List<Text> {
+  for line in report.lines() {
+    if line.trim().strip_prefix(label) is some(rest) { return rest.words().map(word => "{word}") }
+  }
+
+  panic("the report has no such line")
+}

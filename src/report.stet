@@ -1,0 +1,76 @@
+// The report on a run of many trials.
+import ./campaign { Trial, TrialNumber }
+import ./layout { columns, fixed, percent }
+import ./mission { Mission }
+import ./outcome { Outcome }
+import ./replay
+import ./spread { Danger }
+
+fn spread_heading() -> List<Text> { [""] + spread.headings }
+
+fn spread_row(label: Str, values: [F64], danger: Danger, places: Int) -> List<Text> {
+  ["{label}"] + spread.best_to_worst(values, danger).map(value => fixed(value, places))
+}
+
+fn outcomes_section(trials: [Trial]) -> Text {
+  counts = campaign.tally(trials)
+  var rows = List<List<Text>>()
+  for kind in Outcome.all {
+    count = counts[Int(kind)]
+    rows.push([kind.label, count.with_commas(), percent(count, trials.size)])
+  }
+
+  rows.push(["total", counts.sum().with_commas()])
+  "Outcomes\n" + columns(rows, [0])
+}
+
+fn touchdown_section(plan: Mission, trials: [Trial]) -> Text {
+  touchdowns = trials.filter_map(trial => trial.verdict.touchdown)
+  if touchdowns.is_empty() { return "No trial reached the ground.\n" }
+  rows: List<List<Text>> = [
+    spread_heading() + ["limit"],
+    spread_row("sink, m/s", touchdowns.map(it => it.sink_m_s), :high, 2)
+      + [fixed(plan.lander.max_sink_m_s, 2)],
+    spread_row("ground speed, m/s", touchdowns.map(it => it.ground_speed_m_s), :high, 2)
+      + [fixed(plan.lander.max_ground_speed_m_s, 2)],
+    spread_row("miss, m", touchdowns.map(it => it.offset_m.length()), :high, 1),
+  ]
+
+  "Touchdown, in the {touchdowns.size.with_noun("trial", "trials")} that reached the ground, crashes included\n"
+    + columns(rows, [0])
+}
+
+// `ideal` is the flight with no errors.
+fn fuel_section(plan: Mission, trials: [Trial], ideal: Trial) -> Text {
+  var rows: List<List<Text>> = [spread_heading() + ["no errors"]]
+  for phase, ideal_kg in ideal.burned_kg {
+    burned_kg = trials.filter_map(trial => trial.burned_kg[phase])
+    if burned_kg.is_empty() { continue }
+    rows.push(
+      spread_row("burned in {replay.phase_name(plan, phase)}", burned_kg, :high, 2)
+        + [if ideal_kg is some(kg) { fixed(kg, 2) } else { "-" }]
+    )
+  }
+
+  rows.push(
+    spread_row("margin over the reserve", trials.map(trial => trial.verdict.margin_kg), :low, 2)
+      + [fixed(ideal.verdict.margin_kg, 2)]
+  )
+  "Fuel, in kg, of {plan.lander.fuel_kg} with a reserve of {plan.lander.reserve_kg}\n"
+    + columns(rows, [0])
+}
+
+pub fn run(plan: Mission, seed: Int, count: TrialNumber) -> Text {
+  trials = campaign.fly_trials(plan, seed, count)
+  ideal = campaign.fly_trial(plan.without_errors(), seed, 1)
+  worst = trials[campaign.find_worst(trials)]
+  sections: List<Text> = [
+    "{plan.name}: {count.with_noun("trial", "trials")} of seed {seed}\n",
+    outcomes_section(trials),
+    touchdown_section(plan, trials),
+    fuel_section(plan, trials, ideal),
+    "The worst trial\n" + replay.replay(plan, seed, worst.number, none),
+  ]
+
+  sections.join("\n")
+}
