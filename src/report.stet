@@ -4,6 +4,7 @@ import ./layout { columns, fixed, percent }
 import ./mission { Mission }
 import ./outcome { Outcome }
 import ./replay
+import ./scatter
 import ./spread { Danger }
 
 fn spread_heading() -> List<Text> { [""] + spread.headings }
@@ -68,6 +69,7 @@ pub fn run(plan: Mission, seed: Int, count: TrialNumber) -> Text {
     "{plan.name}: {count.with_noun("trial", "trials")} of seed {seed}\n",
     outcomes_section(trials),
     touchdown_section(plan, trials),
+    scatter.section(plan, trials),
     fuel_section(plan, trials, ideal),
     "The worst trial\n" + replay.replay(plan, seed, worst.number, none),
   ]

@@ -10,9 +10,16 @@ pub const headings: List<Text> = ["best", "median", "95%", "99%", "worst"]
 pub fn best_to_worst(values: [F64], danger: Danger) -> List<F64> {
   require values.size > 0
 
-  fractions =
-    [0.0, 0.5, 0.95, 0.99, 1.0].map(share => if danger is :high { share } else { 1.0 - share })
-  sorted.quantiles(values, fractions) else panic("the true flight has no NaNs")
+  [0.0, 0.5, 0.95, 0.99, 1.0].map(
+    share => quantile(values, if danger is :high { share } else { 1.0 - share })
+  )
+}
+
+// Returns the value that has this share of the others below it.
+pub fn quantile(values: [F64], share: F64) -> F64 {
+  require values.size > 0, 0.0 <= share <= 1.0
+
+  (sorted.quantiles(values, [share]) else panic("the true flight has no NaNs"))[0]
 }
 
 pub fn mean(values: [F64]) -> F64 {
