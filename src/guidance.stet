@@ -26,6 +26,23 @@ pub fn Path.new(start: State, end: State, seconds: F64) -> Path {
   }
 }
 
+// The final descent always plans this far ahead, since it can't tell just when the ground will
+// come.
+const look_ahead_s = 8.0
+
+// The time constant with which replanning that path brings the lander to its sink rate.
+pub const settling_s = look_ahead_s / 4.0
+
+// The path that settles into a steady sink above a site.
+pub fn Path.sinking(start: State, site: Vector, sink_m_s: F64) -> Path {
+  ahead = State {
+    position: site + vec3(0.0, 0.0, start.altitude_m() - sink_m_s * look_ahead_s),
+    velocity: vec3(0.0, 0.0, -sink_m_s),
+  }
+
+  Path(start, ahead, look_ahead_s)
+}
+
 pub fn Path.state_at(self, t: F64) -> State {
   moved = (@start.velocity + (@acceleration / 2.0 + @jerk * (t / 6.0)) * t) * t
   State {
@@ -37,4 +54,15 @@ pub fn Path.state_at(self, t: F64) -> State {
 // The acceleration that the engine has to add, t seconds along the path.
 pub fn Path.push_at(self, t: F64) -> Vector {
   @acceleration + @jerk * t - @state_at(t).free_acceleration()
+}
+
+pub fn Path.lowest_altitude_m(self) -> F64 {
+  at_ends = min(@start.altitude_m(), @state_at(@seconds).altitude_m())
+
+  // The climb rate is a quadratic, and this is the root at which it turns upward. Each form of the
+  // root avoids a cancellation. If there's no such root, t is a NaN or infinite.
+  (climb, a, j) = (@start.velocity.z, @acceleration.z, @jerk.z)
+  root = (a * a - 2.0 * j * climb).sqrt()
+  t = if a > 0.0 { -2.0 * climb / (a + root) } else { (root - a) / j }
+  if 0.0 < t < @seconds { min(at_ends, @state_at(t).altitude_m()) } else { at_ends }
 }

@@ -36,3 +36,16 @@ test "replanning in each tick brakes from orbit to a gate" {
   expect (state.position - gate.position).length() < 0.01
   expect (state.velocity - gate.velocity).length() < 0.01
 }
+
+test "the lowest altitude is the lowest that a close search finds" (
+  from: Point,
+  to: Point,
+  seconds: Span,
+) {
+  path = Path(from.state(), to.state(), F64(seconds))
+  altitudes = List.filled_by(2001, i => path.state_at(F64(i * seconds) / 2000.0).altitude_m())
+  searched = altitudes.min() else panic("it isn't empty")
+  expect searched - 1e-6 * (3e4 + 1700.0 * F64(seconds))
+    <= path.lowest_altitude_m()
+    <= searched + 1e-6
+}

@@ -10,10 +10,6 @@ import ./signals { Command, Readings }
 // This close to a gate, the last path is kept. Replanning would answer noise with ever more thrust.
 const hold_s = 4.0
 
-// The final descent always plans this far ahead, since it can't tell just when the ground will
-// come.
-const look_ahead_s = 8.0
-
 pub type Pilot {
   pub readonly leg: Leg,
   pub readonly fuel_kg: F64,  // by the gauge
@@ -68,12 +64,6 @@ fn Pilot.push_to_gate(edit self) -> Vector {
 }
 
 fn Pilot.push_to_ground(self) -> Vector {
-  sink_m_s = @briefing.final_descent_m_s
-  altitude_m = @estimate().altitude_m() - sink_m_s * look_ahead_s
-  ahead = State {
-    position: @briefing.sites[@leg.site] + vec3(0.0, 0.0, altitude_m),
-    velocity: vec3(0.0, 0.0, -sink_m_s),
-  }
-
-  Path(@estimate(), ahead, look_ahead_s).push_at(moon.tick_s / 2.0)
+  path = Path.sinking(@estimate(), @briefing.sites[@leg.site], @briefing.final_descent_m_s)
+  path.push_at(moon.tick_s / 2.0)
 }
