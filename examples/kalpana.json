@@ -23,6 +23,7 @@
     { "name": "slow descent", "seconds": 55, "to": { "altitude_m": 10, "sink_m_s": 1 } }
   ],
   "final_descent_m_s": 1,
+  "diversion_floor_m": 5,
   "errors": {
     "start_position_m": 200,
     "start_velocity_m_s": 0.2,

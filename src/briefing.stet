@@ -7,6 +7,7 @@ pub data Briefing {
   start: State,
   phases: Phases,
   final_descent_m_s: Positive,
+  diversion_floor_m: F64,
   sites: List<Vector>,  // only their centers
   errors: Errors,
 }
@@ -17,6 +18,7 @@ pub fn Briefing.new(plan: Mission) -> Briefing {
     start: plan.planned_start(),
     phases: plan.phases,
     final_descent_m_s: plan.final_descent_m_s,
+    diversion_floor_m: plan.diversion_floor_m,
     sites: plan.sites.map(site => site.center()),
     errors: plan.errors,
   }

@@ -110,9 +110,12 @@ pub data Mission {
   start: Gate,
   phases: Phases,
   final_descent_m_s: Positive,  // After the last phase, the lander sinks at this rate.
+  diversion_floor_m: Amount,    // No diversion may be planned to pass below this altitude.
   sites: Sites,
   errors: Errors = Errors {},
 }
+  where phases.all(phase => phase.to.altitude_m > diversion_floor_m),
+    "diversion_floor_m must be below the end of every phase"
 
 pub Throttle is Json
 pub Lander is Json

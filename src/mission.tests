@@ -29,6 +29,8 @@ test "a mission that contradicts itself is refused" {
   expect complaint(`"min_n": 800`, `"min_n": 3401`) == `"lander.throttle": min_n is above max_n`
   expect complaint(`"reserve_kg": 25`, `"reserve_kg": 966`)
     == `"lander": reserve_kg is more than fuel_kg`
+  expect complaint(`"diversion_floor_m": 5`, `"diversion_floor_m": 10`)
+    .ends_with("diversion_floor_m must be below the end of every phase")
   expect complaint(`"Bela"`, `"Asha"`)
     == `"sites": must list one site or more, with different names`
   expect complaint(`"altitude_m": 10,`, `"altitude_m": 10, "short_of_site_m": 5,`)

@@ -1,0 +1,93 @@
+// Decides whether the lander can afford to fly to another site.
+//
+// A diversion is one leg, which joins the plan again at a gate above the new site. A search
+// proposes that leg, and `assess` alone decides whether the fuel allows it.
+import ./briefing { Briefing, Leg }
+import ./forecast { fuel_at_touchdown_kg }
+import ./guidance { Path }
+import ./moon { State }
+
+// What's known on board at one moment.
+pub data Situation { estimate: State, gauge_kg: F64, leg: Leg }
+
+pub data Route { leg: Leg, fuel_left_kg: F64 }
+
+pub type Answer =
+  | accepted(Route)
+  | too_costly(Route)  // the cheapest that was found
+  | no_path            // Every path would leave the throttle range, or pass below the floor.
+
+const longest_delay_s = 3600
+
+// Returns the fuel that's left at the end of the leg, or none if it can't be flown.
+fn fuel_at_gate_kg(briefing: Briefing, now: Situation, leg: Leg) -> F64? {
+  path = Path(now.estimate, briefing.gate(leg), leg.seconds_left())
+  if not (path.lowest_altitude_m() >= briefing.diversion_floor_m) { return none }
+
+  // Most paths that are too quick fail at once, so this saves following them.
+  if not forecast.can_push(briefing.lander, now.gauge_kg, path.push_at(0.0).length()) {
+    return none
+  }
+
+  cost = forecast.path_cost(briefing.lander, path, now.gauge_kg)
+  if cost.is_within_throttle { cost.fuel_left_kg } else { none }
+}
+
+// Delays the leg by more and more, until it can be flown and more delay would only cost fuel.
+fn cheapest_timing(briefing: Briefing, now: Situation, on_time: Leg) -> Leg? {
+  var best: (Leg, F64)? = none, delay_s = if on_time.ticks_left == 0 { 1 } else { 0 }
+  while delay_s <= longest_delay_s {
+    leg = Leg { ..on_time, ticks_left: on_time.ticks_left + delay_s * moon.ticks_per_second }
+    left_kg = fuel_at_gate_kg(briefing, now, leg)
+    if best is some((_, best_kg)) and not (left_kg is some(kg) and kg > best_kg) { break }
+    if left_kg is some(kg) { best = (leg, kg) }
+    delay_s += max(delay_s / 10, 1)
+  }
+
+  best?.0
+}
+
+// The legs that would reach this phase's gate, or the next one's, just when the plan does. From the
+// final descent, the lander has to go back up to the last gate.
+fn legs_on_time(briefing: Briefing, current: Leg, site: Int) -> List<Leg> {
+  last = briefing.phases.size - 1
+  var legs: List<Leg> = [
+    Leg { site, phase: min(current.phase, last), ticks_left: current.ticks_left },
+  ]
+  if current.phase < last {
+    next = briefing.leg(site, current.phase + 1)
+    legs.push(Leg { ..next, ticks_left: current.ticks_left + next.ticks_left })
+  }
+
+  legs
+}
+
+// Proposes the cheapest leg that it can find to any of these sites. The first site wins a tie.
+fn propose(briefing: Briefing, now: Situation, sites: [Int]) -> Leg? {
+  sites
+    .flat_map(site => legs_on_time(briefing, now.leg, site))
+    .filter_map(on_time => cheapest_timing(briefing, now, on_time))
+    .min_by(leg => -fuel_at_touchdown_kg(briefing, now.estimate, now.gauge_kg, leg))
+}
+
+pub fn assess(briefing: Briefing, now: Situation, sites: [Int]) -> Answer {
+  // A diversion is accepted only if its predicted fuel leaves the reserve intact.
+  claim if result is :accepted(route) {
+    route.fuel_left_kg == fuel_at_touchdown_kg(briefing, now.estimate, now.gauge_kg, route.leg)
+      and route.fuel_left_kg >= briefing.lander.reserve_kg
+  }
+
+  claim if result is :too_costly(route) { not (route.fuel_left_kg >= briefing.lander.reserve_kg) }
+
+  leg = propose(briefing, now, sites) else return :no_path
+  route = Route {
+    leg,
+    fuel_left_kg: fuel_at_touchdown_kg(briefing, now.estimate, now.gauge_kg, leg),
+  }
+
+  if route.fuel_left_kg >= briefing.lander.reserve_kg {
+    :accepted(route)
+  } else {
+    :too_costly(route)
+  }
+}

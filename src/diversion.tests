@@ -1,0 +1,73 @@
+import vectors { vec3 }
+import ./flight
+import ./mission { Mission }
+import ./samples
+
+const bela = 1
+const charu = 2
+const disha = 3
+
+// The flight with no errors is in its second hover from 972 s, and its final descent from 1,049 s.
+fn at_second(second: Int) -> Situation {
+  sample = flight.fly(samples.perfect(), 1, 1).samples[second]
+  Situation { estimate: sample.estimate, gauge_kg: sample.gauge_kg, leg: sample.leg }
+}
+
+fn accepted_route(plan: Mission, now: Situation, sites: [Int]) -> Route {
+  :accepted(route) = assess(Briefing(plan), now, sites) else panic("it wasn't accepted")
+  route
+}
+
+test "a diversion may use the fuel right down to the reserve, and no more" {
+  var plan = samples.perfect()
+  now = at_second(980)
+  route = accepted_route(plan, now, [charu])
+  plan.lander.reserve_kg = mission.Amount(route.fuel_left_kg)
+  expect assess(Briefing(plan), now, [charu]) == :accepted(route)
+  plan.lander.reserve_kg = mission.Amount(route.fuel_left_kg + 1e-9)
+  expect assess(Briefing(plan), now, [charu]) == :too_costly(route)
+}
+
+test "a far site is affordable early, and too costly later" {
+  expect assess(Briefing(samples.perfect()), at_second(700), [disha]) is :accepted(_)
+  expect assess(Briefing(samples.perfect()), at_second(980), [disha]) is :too_costly(_)
+}
+
+test "the cheapest site is chosen, in whatever order they're listed" {
+  sites = each([disha, charu, bela], [bela, disha, charu])
+  expect accepted_route(samples.perfect(), at_second(980), sites).leg.site == bela
+  expect assess(Briefing(samples.perfect()), at_second(980), []) == :no_path
+}
+
+test "from the final descent the lander climbs back to the last gate, unless it's below the floor" {
+  expect accepted_route(samples.perfect(), at_second(1050), [bela]).leg.phase == 5
+  expect assess(Briefing(samples.perfect()), at_second(1055), [bela]) == :no_path
+}
+
+test "an estimate that has gone wild is given no diversion" {
+  var now = at_second(980)
+  now.estimate.velocity = vec3(each(F64.nan(), F64.infinity(), 1e200), 0.0, 0.0)
+  expect assess(Briefing(samples.perfect()), now, [bela]) == :no_path
+}
+
+type Second = Int where 0 <= it <= 1058
+type Gauge = Int where 0 <= it <= 400
+type Meters = Int where -3000 <= it <= 3000
+
+test "no diversion is accepted without the fuel to hold the lander up for that long" (
+  second: Second,
+  gauge_kg: Gauge,
+  x: Meters,
+  y: Meters,
+) {
+  var briefing = Briefing(samples.perfect())
+  briefing.sites[bela] = vec3(F64(x), F64(y), 0.0)
+  now = Situation { ..at_second(second), gauge_kg: F64(gauge_kg) }
+  if assess(briefing, now, [bela]) is :accepted(route) {
+    seconds = route.leg.seconds_left()
+      + 10.0
+      + F64(briefing.phases[route.leg.phase + 1..].sum(phase => phase.seconds))
+    expect route.leg.site == bela and seconds >= F64(1059 - second)
+    expect now.gauge_kg - 25.0 >= seconds * 785.0 * 1.6 / (310.0 * 9.80665)
+  }
+}
