@@ -34,11 +34,21 @@
     "accelerometer_m_s2": { "bias": 0.0005, "noise": 0.01 },
     "altimeter_m": { "bias": 0.3, "noise": 1, "below_m": 20000 },
     "velocimeter_m_s": { "bias": 0.05, "noise": 0.1, "below_m": 4000 },
-    "terrain_camera_m": { "bias": 5, "noise": 10, "below_m": 7500 }
+    "terrain_camera_m": { "bias": 5, "noise": 10, "below_m": 7500 },
+    "hazard_camera": { "range_m": 100, "miss_chance": 0.02 }
   },
   "sites": [
-    { "name": "Asha", "downrange_m": 0, "crossrange_m": 0, "radius_m": 30 },
-    { "name": "Bela", "downrange_m": 120, "crossrange_m": 90, "radius_m": 25 },
+    {
+      "name": "Asha", "downrange_m": 0, "crossrange_m": 0, "radius_m": 30,
+      "hazards": [
+        { "name": "a crater", "downrange_m": 4, "radius_m": 12, "visible_below_m": 200, "chance": 0.3 },
+        { "name": "boulders", "crossrange_m": -6, "radius_m": 5, "visible_below_m": 40, "chance": 0.1 }
+      ]
+    },
+    {
+      "name": "Bela", "downrange_m": 120, "crossrange_m": 90, "radius_m": 25,
+      "hazards": [{ "name": "a steep slope", "radius_m": 8, "visible_below_m": 120, "chance": 0.15 }]
+    },
     { "name": "Charu", "downrange_m": -200, "crossrange_m": -570, "radius_m": 40 },
     { "name": "Disha", "downrange_m": 3600, "crossrange_m": 1500, "radius_m": 100 }
   ]

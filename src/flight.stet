@@ -42,6 +42,7 @@ pub data Ending {
   truth: Truth,
   is_on_ground: Bool,  // false if the flight was given up
   site: Int,           // the last one that the lander was aiming for
+  hazard: Text?,       // the name of the hazard that it ended on or over
 }
 
 pub data Flight { samples: List<Sample>, ending: Ending }
@@ -78,5 +79,6 @@ pub fn fly(plan: Mission, seed: Int, trial: Int) -> Flight {
     if not is_on_ground { pilot.observe(world.measure()) }
   }
 
-  Flight { samples, ending: Ending { truth: now, is_on_ground, site: pilot.leg.site } }
+  hazard = world.terrain.hazard_at(now.state.position)
+  Flight { samples, ending: Ending { truth: now, is_on_ground, site: pilot.leg.site, hazard } }
 }

@@ -26,7 +26,7 @@ test "a hover burns what the rocket equation says" {
 }
 
 test "replanning corrects errors of hundreds of meters to within the camera's bias" {
-  end = fly(samples.example(), 1, each(1..=20)).ending.truth.state
+  end = fly(samples.example().without_hazards(), 1, each(1..=20)).ending.truth.state
   expect end.position.length() < 20.0
   expect end.sink_m_s().is_near(1.0, 0.25) and end.ground_speed_m_s() < 0.3
 }

@@ -58,7 +58,29 @@ fn ends_over_site(phases: [Phase]) -> Bool {
   phases.last() is some(last) and last.to.short_of_site_m == 0.0 and last.to.forward_m_s == 0.0
 }
 
-pub data Site { name: Name, downrange_m: Offset, crossrange_m: Crossrange, radius_m: Positive }
+pub type Chance = F64 where 0.0 <= it <= 1.0, "must be from 0 to 1"
+
+// A circle of bad ground, which is placed from the center of its site.
+pub data Hazard {
+  name: Name,
+  downrange_m: Offset = 0.0,
+  crossrange_m: Crossrange = 0.0,
+  radius_m: Positive,
+  visible_below_m: Amount,
+  chance: Chance = 1.0,  // that it's there, in any one trial
+}
+
+pub data Site {
+  name: Name,
+  downrange_m: Offset,
+  crossrange_m: Crossrange,
+  radius_m: Positive,
+  hazards: List<Hazard> = [],
+} where hazards.all(hazard => hazard.overlaps_site(radius_m)), "has a hazard that lies outside it"
+
+fn Hazard.overlaps_site(self, site_radius_m: F64) -> Bool {
+  @downrange_m.hypot(@crossrange_m) < @radius_m + site_radius_m
+}
 
 pub fn Site.center(self) -> Vector { vec3(@downrange_m, @crossrange_m, 0.0) }
 
@@ -80,7 +102,12 @@ pub data Sensor { bias: Spread = 0.0, noise: Spread = 0.0, below_m: Amount = 1e7
 // The accelerometer works at any altitude.
 pub data Accelerometer { bias: SmallSpread = 0.0, noise: SmallSpread = 0.0 }
 
-// Each error is a standard deviation.
+pub data HazardCamera {
+  range_m: Amount = 1e7,      // over the ground
+  miss_chance: Chance = 0.0,  // that it never sees a hazard, in any one trial
+}
+
+// The size of each error is its standard deviation.
 pub data Errors {
   // The lander starts this far from where it believes it is, on each axis.
   start_position_m: Spread = 0.0,
@@ -93,6 +120,7 @@ pub data Errors {
   altimeter_m: Sensor = Sensor {},
   velocimeter_m_s: Sensor = Sensor {},
   terrain_camera_m: Sensor = Sensor {},  // This gives the position over the ground.
+  hazard_camera: HazardCamera = HazardCamera {},
 }
 
 // The same sensors, with nothing wrong with them.
@@ -101,6 +129,7 @@ pub fn Errors.zeroed(self) -> Errors {
     altimeter_m: Sensor { below_m: @altimeter_m.below_m },
     velocimeter_m_s: Sensor { below_m: @velocimeter_m_s.below_m },
     terrain_camera_m: Sensor { below_m: @terrain_camera_m.below_m },
+    hazard_camera: HazardCamera { range_m: @hazard_camera.range_m },
   }
 }
 
@@ -121,15 +150,24 @@ pub Throttle is Json
 pub Lander is Json
 pub Gate is Json
 pub Phase is Json
+pub Hazard is Json
 pub Site is Json
 pub Sensor is Json
 pub Accelerometer is Json
+pub HazardCamera is Json
 pub Errors is Json
 pub Mission is Json
 
 pub fn Mission.planned_start(self) -> State { @start.state(@sites[0].center()) }
 
 pub fn Mission.without_errors(self) -> Mission { Mission { ..self, errors: @errors.zeroed() } }
+
+pub fn Mission.without_hazards(self) -> Mission {
+  Mission { ..self, sites: @sites.map(site => Site { ..site, hazards: [] }) }
+}
+
+// The mission as it's planned, when nothing goes wrong.
+pub fn Mission.ideal(self) -> Mission { @without_errors().without_hazards() }
 
 pub fn parse(source: [u8]) -> Mission {
   json.decode_strict<Mission>(source, accepts_non_finite: false)

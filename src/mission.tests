@@ -31,6 +31,8 @@ test "a mission that contradicts itself is refused" {
     == `"lander": reserve_kg is more than fuel_kg`
   expect complaint(`"diversion_floor_m": 5`, `"diversion_floor_m": 10`)
     .ends_with("diversion_floor_m must be below the end of every phase")
+  expect complaint(`"downrange_m": 4,`, `"downrange_m": 400,`)
+    == `"sites[0]": has a hazard that lies outside it`
   expect complaint(`"Bela"`, `"Asha"`)
     == `"sites": must list one site or more, with different names`
   expect complaint(`"altitude_m": 10,`, `"altitude_m": 10, "short_of_site_m": 5,`)

@@ -8,6 +8,7 @@ pub table Outcome | severity: Int | label: Str {
   safe            | 0             | "landed safely"
   into_reserve    | 1             | "landed, but used the reserve"
   off_site        | 2             | "landed outside the site"
+  on_hazard       | 3             | "landed on a hazard"
   crashed         | 4             | "crashed under power"
   out_of_fuel     | 4             | "ran out of fuel and crashed"
   never_landed    | 5             | "never reached the ground"
@@ -18,6 +19,7 @@ pub data Touchdown {
   ground_speed_m_s: F64,
   offset_m: Vec2<F64>,  // from the center of the site that the lander was aiming for
   is_on_site: Bool,
+  is_on_hazard: Bool,
 }
 
 fn touchdown_of(plan: Mission, ending: Ending) -> Touchdown? {
@@ -30,6 +32,7 @@ fn touchdown_of(plan: Mission, ending: Ending) -> Touchdown? {
     ground_speed_m_s: state.ground_speed_m_s(),
     offset_m,
     is_on_site: offset_m.length() <= site.radius_m,
+    is_on_hazard: ending.hazard is not none,
   }
 }
 
@@ -38,7 +41,7 @@ fn classify(lander: Lander, touchdown: Touchdown?, fuel_kg: F64) -> Outcome {
   spec is_soft = touchdown is some(it)
     and it.sink_m_s <= lander.max_sink_m_s
     and it.ground_speed_m_s <= lander.max_ground_speed_m_s
-  spec is_well_placed = touchdown is some(it) and it.is_on_site
+  spec is_well_placed = touchdown is some(it) and it.is_on_site and not it.is_on_hazard
 
   claim (result == :safe) == (is_soft and is_well_placed and fuel_kg >= lander.reserve_kg)
 
@@ -52,6 +55,7 @@ fn classify(lander: Lander, touchdown: Touchdown?, fuel_kg: F64) -> Outcome {
     return if fuel_kg > 0.0 { :crashed } else { :out_of_fuel }
   }
 
+  if landing.is_on_hazard { return :on_hazard }
   if not landing.is_on_site { return :off_site }
   if fuel_kg >= lander.reserve_kg { :safe } else { :into_reserve }
 }

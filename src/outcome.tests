@@ -4,10 +4,16 @@ import ./moon { State }
 import ./samples
 
 // Judges a touchdown that's this far downrange of Bela, whose radius is 25 m.
-fn at_bela(miss_m: F64 = 0.0, sink: F64 = 1.0, drift: F64 = 0.0, fuel_kg: F64 = 40.0) -> Verdict {
+fn at_bela(
+  miss_m: F64 = 0.0,
+  sink: F64 = 1.0,
+  drift: F64 = 0.0,
+  fuel_kg: F64 = 40.0,
+  hazard: Text? = none,
+) -> Verdict {
   state = State { position: vec3(120.0 + miss_m, 90.0, 0.0), velocity: vec3(0.0, drift, -sink) }
   truth = Truth { seconds: 1000.0, state, fuel_kg }
-  judge(samples.example(), Ending { truth, is_on_ground: true, site: 1 })
+  judge(samples.example(), Ending { truth, is_on_ground: true, site: 1, hazard })
 }
 
 test "a landing at every limit is safe, and one past any of them isn't" {
@@ -15,12 +21,15 @@ test "a landing at every limit is safe, and one past any of them isn't" {
   expect at_bela(fuel_kg: 24.99).outcome == :into_reserve
   expect at_bela(miss_m: each(25.01, -25.01)).outcome == :off_site
   expect at_bela(sink: each(2.01, F64.nan())).outcome == :crashed
+  expect at_bela(hazard: "crater").outcome == :on_hazard
   expect at_bela(drift: -0.51).outcome == :crashed
 }
 
 test "several faults at once still give one outcome" {
   expect at_bela(900.0, 30.0, fuel_kg: 1.0).outcome == :crashed
   expect at_bela(900.0, 30.0, fuel_kg: 0.0).outcome == :out_of_fuel
+  expect at_bela(sink: 30.0, hazard: "crater").outcome == :crashed
+  expect at_bela(900.0, fuel_kg: 0.0, hazard: "crater").outcome == :on_hazard
   expect at_bela(900.0, fuel_kg: 0.0).outcome == :off_site
   expect at_bela(fuel_kg: 0.0).outcome == :into_reserve
 }
@@ -28,7 +37,7 @@ test "several faults at once still give one outcome" {
 test "a flight that was given up has no touchdown" {
   still = State { position: vec3(0.0, 0.0, 5.0), velocity: vec3(0.0, 0.0, 0.0) }
   truth = Truth { seconds: 9000.0, state: still, fuel_kg: 30.0 }
-  expect judge(samples.example(), Ending { truth, is_on_ground: false, site: 0 })
+  expect judge(samples.example(), Ending { truth, is_on_ground: false, site: 0, hazard: "crater" })
     == Verdict { outcome: :never_landed, site: 0, touchdown: none, margin_kg: 5.0 }
 }
 
@@ -39,6 +48,7 @@ test "verdicts are ordered from the best to the worst" {
     at_bela(fuel_kg: 10.0),
     at_bela(miss_m: 30.0, fuel_kg: 0.0),
     at_bela(miss_m: 90.0),
+    at_bela(hazard: "crater"),
     at_bela(sink: 3.0, fuel_kg: 0.0),
     at_bela(drift: 9.0),
     at_bela(sink: 30.0, fuel_kg: 0.0),

@@ -68,7 +68,12 @@ pub fn timeline(plan: Mission, flown: Flight, spacing: Seconds?) -> Text {
   }
 
   end = flown.ending
-  event = if end.is_on_ground { "touchdown" } else { "given up" }
+  event = match (end.is_on_ground, end.hazard) {
+    (false, _) => "given up"
+    (true, some(hazard)) => "touchdown on {hazard}"
+    (true, none) => "touchdown"
+  }
+
   var last = motion_cells(plan, fixed(end.truth.seconds, 1), end.truth.state, end.site)
   last.append([fixed(end.truth.fuel_kg, 1), "", "", "", event])
   rows.push(last)

@@ -41,7 +41,7 @@ fn touchdown_section(plan: Mission, trials: [Trial]) -> Text {
     + columns(rows, [0])
 }
 
-// `ideal` is the flight with no errors.
+// `ideal` is the flight with no errors or hazards.
 fn fuel_section(plan: Mission, trials: [Trial], ideal: Trial) -> Text {
   var rows: List<List<Text>> = [spread_heading() + ["no errors"]]
   for phase, ideal_kg in ideal.burned_kg {
@@ -63,7 +63,7 @@ fn fuel_section(plan: Mission, trials: [Trial], ideal: Trial) -> Text {
 
 pub fn run(plan: Mission, seed: Int, count: TrialNumber) -> Text {
   trials = campaign.fly_trials(plan, seed, count)
-  ideal = campaign.fly_trial(plan.without_errors(), seed, 1)
+  ideal = campaign.fly_trial(plan.ideal(), seed, 1)
   worst = trials[campaign.find_worst(trials)]
   sections: List<Text> = [
     "{plan.name}: {count.with_noun("trial", "trials")} of seed {seed}\n",

@@ -7,12 +7,12 @@ pub fn example() -> Mission {
   mission.parse(example_json) catch e { panic("{e}") }
 }
 
-// The example, with no errors.
-pub fn perfect() -> Mission { example().without_errors() }
+// The example, with no errors or hazards.
+pub fn perfect() -> Mission { example().ideal() }
 
 // Its engine and its camera vary so much that trials end in several ways.
 pub fn risky() -> Mission {
-  var plan = example()
+  var plan = example().without_hazards()
   plan.errors.specific_impulse_percent = 5.0
   plan.errors.terrain_camera_m.bias = 20.0
   plan

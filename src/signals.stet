@@ -9,6 +9,7 @@ pub data Readings {
   velocity: Vector?,
   ground_position: Vec2<F64>?,
   fuel_kg: F64,
+  unsafe_sites: List<Int>,  // those at which the camera can see a hazard now
 }
 
 pub data Command {

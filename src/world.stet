@@ -5,6 +5,7 @@ import ./engine { Engine }
 import ./mission { Errors, Mission, Sensor }
 import ./moon { State, Vector }
 import ./signals { Command, Readings }
+import ./terrain { Terrain }
 
 // The errors that stay the same throughout a trial.
 data Flaws {
@@ -20,6 +21,7 @@ data Flaws {
 pub type World {
   pub readonly state: State,
   pub readonly engine: Engine,
+  pub readonly terrain: Terrain,
   errors: Errors,
   flaws: Flaws,
   last_push: Vector,
@@ -56,7 +58,9 @@ pub fn World.new(mission: Mission, take rng: Rng) -> World {
     terrain_camera: draw_vector(edit rng, errors.terrain_camera_m.bias),
   }
 
-  World { state, engine, errors, flaws, last_push: Vec3.zero(), rng }
+  // The terrain has its own generator, so that a change to the hazards leaves the errors alone.
+  terrain = Terrain(mission, rng.next())
+  World { state, engine, terrain, errors, flaws, last_push: Vec3.zero(), rng }
 }
 
 // Flies for one tick. Returns the thrust that the engine really gave, or none if its tank was
@@ -89,5 +93,6 @@ pub fn World.measure(edit self) -> Readings {
     velocity: if @is_in_range(@errors.velocimeter_m_s) { velocity } else { none },
     ground_position: if @is_in_range(@errors.terrain_camera_m) { position.xy() } else { none },
     fuel_kg: max(@engine.fuel_kg + @flaws.fuel_gauge_kg, 0.0),
+    unsafe_sites: @terrain.sites_with_visible_hazards(@state.position),
   }
 }

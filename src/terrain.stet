@@ -1,0 +1,56 @@
+// The hazards that are really there in one trial, and which of them the camera can see.
+import random
+import vectors { vec3 }
+import ./mission { Hazard, Mission }
+import ./moon { Vector }
+
+data Placed { hazard: Hazard, site: Int, center: Vector, is_overlooked: Bool }
+
+pub type Terrain { hazards: List<Placed>, camera_range_m: F64 }
+
+pub fn Terrain.new(plan: Mission, seed: i128) -> Terrain {
+  var rng = random.new(seed)
+  camera = plan.errors.hazard_camera
+  var hazards = List<Placed>()
+  for index, site in plan.sites {
+    for hazard in site.hazards {
+      is_there = rng.float() < hazard.chance
+      is_overlooked = rng.float() < camera.miss_chance
+      center = site.center() + vec3(hazard.downrange_m, hazard.crossrange_m, 0.0)
+      if is_there {
+        hazards.push(Placed { hazard, site: index, center, is_overlooked })
+      }
+    }
+  }
+
+  Terrain { hazards, camera_range_m: camera.range_m }
+}
+
+fn Placed.distance_m(self, position: Vector) -> F64 {
+  moon.ground_offset(@center, position).length()
+}
+
+pub fn Terrain.sites_with_visible_hazards(self, position: Vector) -> List<Int> {
+  // From too high up, the camera gives nothing away.
+  claim every site in result {
+    any placed in @hazards {
+      placed.site == site and position.z < placed.hazard.visible_below_m
+    }
+  }
+
+  var sites = List<Int>()
+  for placed in @hazards {
+    if position.z < placed.hazard.visible_below_m
+        and not placed.is_overlooked
+        and placed.distance_m(position) <= @camera_range_m {
+      sites.push(placed.site)
+    }
+  }
+
+  sites
+}
+
+// Returns the name of a hazard that's under this position, whether or not it was seen.
+pub fn Terrain.hazard_at(self, position: Vector) -> Text? {
+  @hazards.first_where(placed => placed.distance_m(position) <= placed.hazard.radius_m)?.hazard.name
+}

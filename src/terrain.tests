@@ -1,0 +1,40 @@
+import ./samples
+
+// Bela is at (120, 90), so this pit's center is at (130, 85).
+fn with_pit(chance: mission.Chance, miss_chance: mission.Chance, seed: Int = 1) -> Terrain {
+  var plan = samples.perfect()
+  plan.sites[1].hazards = [
+    Hazard {
+      name: "pit",
+      downrange_m: 10.0,
+      crossrange_m: -5.0,
+      radius_m: 4.0,
+      visible_below_m: 50.0,
+      chance,
+    },
+  ]
+  plan.errors.hazard_camera = mission.HazardCamera { range_m: 100.0, miss_chance }
+  Terrain(plan, seed)
+}
+
+const over_pit = vec3(130.0, 85.0, 10.0)
+
+test "a hazard is seen only from low down and nearby" {
+  terrain = with_pit(1.0, 0.0)
+  expect terrain.sites_with_visible_hazards(vec3(31.0, 85.0, 49.9)) == [1]
+  expect terrain.sites_with_visible_hazards(vec3(31.0, 85.0, 50.0)) == []
+  expect terrain.sites_with_visible_hazards(vec3(29.0, 85.0, 49.9)) == []
+}
+
+test "a hazard that's overlooked is still there, and one that's absent isn't" {
+  expect with_pit(1.0, 1.0).sites_with_visible_hazards(over_pit) == []
+  expect with_pit(1.0, 1.0).hazard_at(vec3(130.0, 81.0, 0.0)) == "pit"
+  expect with_pit(1.0, 1.0).hazard_at(vec3(130.0, 80.9, 0.0)) is none
+  expect with_pit(0.0, 0.0).hazard_at(over_pit) is none
+}
+
+test "hazards are there, and are overlooked, as often as the mission says" {
+  terrains = List.filled_by(1000, seed => with_pit(0.4, 0.25, seed))
+  expect 350 < terrains.count(terrain => terrain.hazard_at(over_pit) is not none) < 450
+  expect 255 < terrains.count(terrain => terrain.sites_with_visible_hazards(over_pit) == [1]) < 345
+}
