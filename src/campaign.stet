@@ -12,13 +12,16 @@ pub data Trial {
   number: Int,
   verdict: Verdict,
   burned_kg: List<F64?>,  // by phase, with the final descent last, or none if it wasn't flown
+  has_diverted: Bool,
+  // It saw a hazard at its last target, and no diversion was accepted.
+  was_left_at_unsafe_site: Bool,
 }
 
 fn burned_by_phase(plan: Mission, flown: Flight) -> List<F64?> {
   var burned_kg = List<F64?>.filled(plan.phases.size + 1, none)
   for second, sample in flown.samples {
     later = flown.samples.get(second + 1)?.truth else flown.ending.truth
-    edit total = burned_kg[sample.leg.phase]
+    edit total = burned_kg[sample.on_board.leg.phase]
     total = (total else 0.0) + sample.truth.fuel_kg - later.fuel_kg
   }
 
@@ -33,6 +36,10 @@ pub fn fly_trial(plan: Mission, seed: Int, number: Int) -> Trial {
     number,
     verdict: outcome.judge(plan, flown.ending),
     burned_kg: burned_by_phase(plan, flown),
+    has_diverted: flown.log.any(entry => entry.happening is :asked_to_divert(:accepted(_))),
+    was_left_at_unsafe_site: flown.log.any(
+      entry => entry.happening == :saw_hazard(flown.ending.site)
+    ),
   }
 }
 

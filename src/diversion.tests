@@ -9,8 +9,7 @@ const disha = 3
 
 // The flight with no errors is in its second hover from 972 s, and its final descent from 1,049 s.
 fn at_second(second: Int) -> Situation {
-  sample = flight.fly(samples.perfect(), 1, 1).samples[second]
-  Situation { estimate: sample.estimate, gauge_kg: sample.gauge_kg, leg: sample.leg }
+  flight.fly(samples.perfect(), 1, 1).samples[second].on_board
 }
 
 fn accepted_route(plan: Mission, now: Situation, sites: [Int]) -> Route {

@@ -1,9 +1,10 @@
 // Flies one trial, by passing commands and readings between the pilot and the world.
 import random
-import ./briefing { Briefing, Leg }
+import ./briefing { Briefing }
+import ./diversion { Situation }
 import ./mission { Mission }
 import ./moon { State, Vector }
-import ./pilot { Pilot }
+import ./pilot { Entry, Pilot }
 import ./world { World }
 
 // A flight is given up once it has overrun its phases by more than a low orbit, or has strayed so
@@ -31,9 +32,7 @@ fn contact(above: Truth, below: Truth) -> Truth {
 // The flight at one whole second.
 pub data Sample {
   truth: Truth,
-  estimate: State,
-  gauge_kg: F64,
-  leg: Leg,
+  on_board: Situation,
   thrust_n: F64?,  // none once the tank is empty
   direction: Vector,
 }
@@ -45,7 +44,7 @@ pub data Ending {
   hazard: Text?,       // the name of the hazard that it ended on or over
 }
 
-pub data Flight { samples: List<Sample>, ending: Ending }
+pub data Flight { samples: List<Sample>, log: List<Entry>, ending: Ending }
 
 // A trial's errors depend only on the seed and its number.
 pub fn fly(plan: Mission, seed: Int, trial: Int) -> Flight {
@@ -65,9 +64,7 @@ pub fn fly(plan: Mission, seed: Int, trial: Int) -> Flight {
     if tick % moon.ticks_per_second == 0 {
       samples.push(Sample {
         truth: now,
-        estimate: pilot.estimate(),
-        gauge_kg: pilot.fuel_kg,
-        leg: pilot.leg,
+        on_board: pilot.situation(),
         thrust_n,
         direction: command.direction,
       })
@@ -80,5 +77,9 @@ pub fn fly(plan: Mission, seed: Int, trial: Int) -> Flight {
   }
 
   hazard = world.terrain.hazard_at(now.state.position)
-  Flight { samples, ending: Ending { truth: now, is_on_ground, site: pilot.leg.site, hazard } }
+  Flight {
+    samples,
+    log: pilot.log,
+    ending: Ending { truth: now, is_on_ground, site: pilot.leg.site, hazard },
+  }
 }

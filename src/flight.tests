@@ -38,7 +38,7 @@ test "the lander steers by its estimate, and not by the truth" {
   flown = fly(plan, 1, each(1..=3))
   unknown = flown.samples[0].truth.state.position - plan.planned_start().position
   last = flown.samples.last() else panic("it flew")
-  expect last.estimate.position.xy().length() < 0.01
+  expect last.on_board.estimate.position.xy().length() < 0.01
   expect flown.ending.truth.state.position.xy().length() > 0.8 * unknown.xy().length() > 20.0
 }
 

@@ -8,8 +8,8 @@ test "at any moment of a flight with no errors, the forecast is within 0.5 kg of
   plan.phases[5].to.sink_m_s = each(0.0, 1.0, 2.0)
   flown = flight.fly(plan, 1, 1)
   for sample in flown.samples[..1049] {
-    predicted_kg =
-      fuel_at_touchdown_kg(Briefing(plan), sample.estimate, sample.gauge_kg, sample.leg)
+    now = sample.on_board
+    predicted_kg = fuel_at_touchdown_kg(Briefing(plan), now.estimate, now.gauge_kg, now.leg)
     expect predicted_kg.is_near(flown.ending.truth.fuel_kg, 0.5)
   }
 }

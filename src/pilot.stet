@@ -1,7 +1,9 @@
 // The software on board. It's given a Briefing and then Readings, and nothing else of the world.
 import vectors { vec3 }
 import ./briefing { Briefing, Leg }
+import ./diversion { Answer, Situation }
 import ./engine
+import ./forecast
 import ./guidance { Path }
 import ./moon { State, Vector }
 import ./navigation { Navigator }
@@ -10,12 +12,19 @@ import ./signals { Command, Readings }
 // This close to a gate, the last path is kept. Replanning would answer noise with ever more thrust.
 const hold_s = 4.0
 
+pub type Happening = saw_hazard(site: Int) | asked_to_divert(Answer)
+
+pub data Entry { second: Int, happening: Happening }
+
 pub type Pilot {
   pub readonly leg: Leg,
-  pub readonly fuel_kg: F64,  // by the gauge
+  fuel_kg: F64,  // by the gauge
+  pub readonly log: List<Entry> = [],
   briefing: Briefing,
   navigator: Navigator,
   path: Path? = none,  // the latest that was planned for this leg
+  ticks: Int = 0,
+  ruled_out: List<Int> = [],  // the sites at which a hazard has been seen
 }
 
 pub fn Pilot.new(take briefing: Briefing) -> Pilot {
@@ -27,12 +36,34 @@ pub fn Pilot.new(take briefing: Briefing) -> Pilot {
   }
 }
 
-pub fn Pilot.estimate(self) -> State { @navigator.estimate }
+fn Pilot.estimate(self) -> State { @navigator.estimate }
+
+pub fn Pilot.situation(self) -> Situation {
+  Situation { estimate: @estimate(), gauge_kg: @fuel_kg, leg: @leg }
+}
 
 // Takes the readings at the end of a tick.
 pub fn Pilot.observe(edit self, readings: Readings) {
+  // The target changes only if the fuel that was just read is predicted to leave the reserve
+  // intact.
+  claim if @leg.site != old @leg.site {
+    forecast.fuel_at_touchdown_kg(@briefing, @navigator.estimate, readings.fuel_kg, @leg)
+      >= @briefing.lander.reserve_kg
+  }
+
+  claim identical(@briefing, old @briefing)
+
   @navigator.update(readings)
   @fuel_kg = readings.fuel_kg
+  @count_tick()
+  if @ticks % moon.ticks_per_second == 0 {
+    @rule_out(readings.unsafe_sites)
+    if @ruled_out.has(@leg.site) { @try_to_divert() }
+  }
+}
+
+fn Pilot.count_tick(edit self) {
+  @ticks += 1
   if @briefing.is_final(@leg) { return }
   @leg.ticks_left -= 1
   if @leg.ticks_left == 0 {
@@ -41,8 +72,36 @@ pub fn Pilot.observe(edit self, readings: Readings) {
   }
 }
 
+fn Pilot.note(edit self, take happening: Happening) {
+  @log.push(Entry { second: @ticks / moon.ticks_per_second, happening })
+}
+
+fn Pilot.rule_out(edit self, sites: [Int]) {
+  for site in sites {
+    if @ruled_out.has(site) { continue }
+    @ruled_out.push(site)
+    @note(:saw_hazard(site))
+  }
+}
+
+fn Pilot.try_to_divert(edit self) {
+  others =
+    List.filled_by(@briefing.sites.size, site => site).filter(site => not @ruled_out.has(site))
+  answer = diversion.assess(@briefing, @situation(), others)
+  if answer is :accepted(route) {
+    @leg = route.leg
+    @path = none
+  }
+
+  // It asks again each second, and only the first of a run of refusals is worth noting.
+  was_refused = @log.last()?.happening is some(:asked_to_divert(:too_costly(_) | :no_path))
+  if answer is :accepted(_) or not was_refused { @note(:asked_to_divert(answer)) }
+}
+
 // Replans, and returns the command for the next tick.
 pub fn Pilot.steer(edit self) -> Command {
+  claim @leg == old @leg and identical(@briefing, old @briefing)
+
   push = if @briefing.is_final(@leg) { @push_to_ground() } else { @push_to_gate() }
   lander = @briefing.lander
   Command {

@@ -1,20 +1,40 @@
 // Shows one flight as a timeline.
+import ./diversion { Route }
 import ./flight { Flight, Sample }
 import ./layout { columns, fixed }
 import ./mission { Mission, Seconds }
 import ./moon { State }
 import ./outcome
+import ./pilot { Happening }
 
 pub fn phase_name(plan: Mission, phase: Int) -> Text {
   if phase == plan.phases.size { "final descent" } else { plan.phases[phase].name }
+}
+
+fn describe(plan: Mission, happening: Happening) -> Text {
+  match happening {
+    :saw_hazard(site) => "hazard seen at {plan.sites[site].name}"
+    :asked_to_divert(:accepted(route)) => "diverting to {describe_route(plan, route)}"
+    :asked_to_divert(:too_costly(route)) => "can't afford {describe_route(plan, route)}"
+    :asked_to_divert(:no_path) => "no path to another site"
+  }
+}
+
+fn describe_route(plan: Mission, route: Route) -> Text {
+  margin_kg = route.fuel_left_kg - plan.lander.reserve_kg
+  "{plan.sites[route.leg.site].name} (predicted margin {fixed(margin_kg, 2)} kg)"
 }
 
 // What's new at this second of the flight.
 fn events_at(plan: Mission, flown: Flight, second: Int) -> List<Text> {
   sample = flown.samples[second]
   earlier = flown.samples.get(second - 1)
-  var events = List<Text>()
-  if earlier?.leg.phase != sample.leg.phase { events.push(phase_name(plan, sample.leg.phase)) }
+  var events =
+    flown.log.filter(entry => entry.second == second).map(entry => describe(plan, entry.happening))
+  if earlier?.on_board.leg.phase != sample.on_board.leg.phase {
+    events.push(phase_name(plan, sample.on_board.leg.phase))
+  }
+
   if sample.thrust_n is none and earlier?.thrust_n is not none { events.push("tank empty") }
   events
 }
@@ -42,12 +62,12 @@ fn motion_cells(plan: Mission, seconds: Text, state: State, site: Int) -> List<T
 fn row(plan: Mission, sample: Sample, events: [Text]) -> List<Text> {
   truth = sample.truth
   tilt = sample.direction.xy().length().atan2(sample.direction.z).to_degrees()
-  var cells = motion_cells(plan, fixed(truth.seconds, 0), truth.state, sample.leg.site)
+  var cells = motion_cells(plan, fixed(truth.seconds, 0), truth.state, sample.on_board.leg.site)
   cells.append([
     fixed(truth.fuel_kg, 1),
     if sample.thrust_n is some(thrust_n) { fixed(thrust_n, 0) } else { "off" },
     if sample.thrust_n is none { "" } else { fixed(tilt, 0) },
-    fixed((sample.estimate.position - truth.state.position).length(), 1),
+    fixed((sample.on_board.estimate.position - truth.state.position).length(), 1),
     events.join("; "),
   ])
 

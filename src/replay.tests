@@ -26,3 +26,12 @@ test "a replay shows the tank running dry" {
   expect lines[0].ends_with("ran out of fuel and crashed")
   expect lines.count(line => line.ends_with("tank empty") and line.contains(" off ")) == 1
 }
+
+test "a replay shows each hazard that was seen, and what came of it" {
+  plan = samples.with_crater(samples.with_crater(samples.perfect(), 0, 40.0), 1, 40.0)
+  text = replay(plan, 1, 1, none)
+  expect text.starts_with("Trial 1 of seed 1, aiming for Bela: landed on a hazard\n")
+  expect text.contains("hazard seen at Asha; diverting to Bela (predicted margin ")
+  expect text.contains("hazard seen at Bela; can't afford Charu (predicted margin -")
+  expect text.ends_with("touchdown on a crater\n")
+}

@@ -25,6 +25,25 @@ fn outcomes_section(trials: [Trial]) -> Text {
   "Outcomes\n" + columns(rows, [0])
 }
 
+fn group_row(label: Str, trials: [Trial], is_in_group: fn(Trial) -> Bool) -> List<Text> {
+  group = trials.filter(is_in_group)
+  [
+    "{label}",
+    group.size.with_commas(),
+    group.count(it => it.verdict.outcome is :safe).with_commas(),
+  ]
+}
+
+fn diversions_section(trials: [Trial]) -> Text {
+  rows: List<List<Text>> = [
+    ["", "trials", "safe"],
+    group_row("diverted at least once", trials, trial => trial.has_diverted),
+    group_row("saw a hazard, and couldn't leave", trials, trial => trial.was_left_at_unsafe_site),
+  ]
+
+  "Diversions\n" + columns(rows, [0])
+}
+
 fn touchdown_section(plan: Mission, trials: [Trial]) -> Text {
   touchdowns = trials.filter_map(trial => trial.verdict.touchdown)
   if touchdowns.is_empty() { return "No trial reached the ground.\n" }
@@ -71,6 +90,7 @@ pub fn run(plan: Mission, seed: Int, count: TrialNumber) -> Text {
     touchdown_section(plan, trials),
     scatter.section(plan, trials),
     fuel_section(plan, trials, ideal),
+    diversions_section(trials),
     "The worst trial\n" + replay.replay(plan, seed, worst.number, none),
   ]
 

@@ -34,3 +34,13 @@ test "a run in which nothing lands still has its report" {
   expect cells(report, "never reached the ground") == ["2", "100.0%"]
   expect report.contains("No trial reached the ground.") and report.ends_with("given up\n")
 }
+
+test "a trial that diverts and is then stuck is in both of the diversions' rows" {
+  one_crater = samples.with_crater(samples.perfect(), 0, 40.0)
+  escaped = run(one_crater, 1, 2)
+  expect cells(escaped, "diverted at least once") == ["2", "2"]
+  expect cells(escaped, "saw a hazard, and couldn't leave") == ["0", "0"]
+  stuck = run(samples.with_crater(one_crater, 1, 40.0), 1, 2)
+  expect cells(stuck, "diverted at least once") == ["2", "0"]
+  expect cells(stuck, "saw a hazard, and couldn't leave") == ["2", "0"]
+}

@@ -1,5 +1,5 @@
 // Missions for the tests to fly, and a helper for reading reports.
-import ./mission { Mission }
+import ./mission { Amount, Hazard, Mission }
 
 pub const example_json: Str = embed "../examples/kalpana.json"
 
@@ -15,6 +15,12 @@ pub fn risky() -> Mission {
   var plan = example().without_hazards()
   plan.errors.specific_impulse_percent = 5.0
   plan.errors.terrain_camera_m.bias = 20.0
+  plan
+}
+
+// Adds a crater that covers the middle of a site.
+pub fn with_crater(take plan: Mission, site: Int, visible_below_m: Amount) -> Mission {
+  plan.sites[site].hazards.push(Hazard { name: "a crater", radius_m: 20.0, visible_below_m })
   plan
 }
 

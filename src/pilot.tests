@@ -1,0 +1,88 @@
+// These tests fly the pilot over hazards. The example's sites are Asha, Bela, Charu and Disha.
+import ./diversion { Route }
+import ./flight { Flight }
+import ./mission { Amount, Mission }
+import ./outcome
+import ./samples { with_crater }
+
+fn accepted_routes(flown: Flight) -> List<Route> {
+  flown.log.filter_map(entry => if entry.happening is :asked_to_divert(:accepted(route)) {
+    route
+  } else {
+    none
+  })
+}
+
+fn outcome_of(plan: Mission, flown: Flight) -> outcome.Outcome {
+  outcome.judge(plan, flown.ending).outcome
+}
+
+test "a hazard changes nothing until the camera can see it" {
+  clear = samples.example().without_hazards()
+  trial = each(1..=3)
+  flown = flight.fly(with_crater(clear, 0, 200.0), 1, trial)
+  seen = flown.log[0].second
+  expect flown.samples[..seen] == flight.fly(clear, 1, trial).samples[..seen]
+  expect flown.samples[seen].truth.state.altitude_m()
+    < 200.0
+    <= flown.samples[seen - 1].truth.state.altitude_m()
+  expect flown.ending.site == 1
+}
+
+test "a lander that sees a hazard at each site in turn never goes back to one" {
+  plan = with_crater(with_crater(samples.perfect(), 0, 700.0), 1, 300.0)
+  flown = flight.fly(plan, 1, 1)
+  expect accepted_routes(flown).map(route => route.leg.site) == [1, 2]
+  expect flown.ending.site == 2 and outcome_of(plan, flown) == :safe
+}
+
+test "a diversion that would use the reserve is refused, and the lander carries on" {
+  var plan = with_crater(samples.perfect(), 0, 40.0)
+  plan.lander.reserve_kg = 40.0
+  flown = flight.fly(plan, 1, 1)
+  expect flown.log.size == 2 and flown.log[1].happening is :asked_to_divert(:too_costly(_))
+  expect flown.ending.site == 0 and outcome_of(plan, flown) == :on_hazard
+}
+
+test "the pilot goes by its gauge, so a gauge that reads high can cost the reserve" {
+  var plan = with_crater(samples.perfect(), 0, 40.0)
+  plan.lander.reserve_kg = 40.0
+  plan.errors.fuel_gauge_kg = 10.0
+  flights = List.filled_by(12, trial => flight.fly(plan, 1, trial))
+  expect flights.any(flown => outcome_of(plan, flown) == :into_reserve)
+  for flown in flights {
+    reads_high = flown.samples[1].on_board.gauge_kg > flown.samples[1].truth.fuel_kg
+    expect reads_high or accepted_routes(flown).is_empty()
+  }
+}
+
+type Doubling = Int where 0 <= it <= 12
+type Step = Int where -10 <= it <= 10
+
+// A reserve of 1 kg covers the forecast's error, so the engine burns all the way down.
+type Reserve = Int where 1 <= it <= 45
+
+test "with no errors, an accepted diversion lands on its site with the fuel that was predicted" (
+  height: Doubling,
+  distance: Doubling,
+  x: Step,
+  y: Step,
+  reserve_kg: Reserve,
+) {
+  var plan = with_crater(samples.perfect(), 0, Amount(7.0 * 2.0.powi(height)))
+  plan.errors.hazard_camera.range_m = 1e7
+  plan.lander.reserve_kg = Amount(F64(reserve_kg))
+  plan.sites[1].downrange_m = mission.Offset(F64(x) * 2.0.powi(distance))
+  plan.sites[1].crossrange_m = mission.Crossrange(F64(y) * 2.0.powi(distance))
+  plan.sites.truncate(2)
+  flown = flight.fly(plan, 1, 1)
+  end = flown.ending.truth
+  if accepted_routes(flown) is [route] {
+    expect route.fuel_left_kg >= F64(reserve_kg) and end.fuel_kg.is_near(route.fuel_left_kg, 0.5)
+    expect (end.state.position - plan.sites[1].center()).length() < 0.1
+  } else {
+    expect end.state.position.length() < 0.1
+  }
+
+  expect end.state.sink_m_s().is_near(1.0, 0.01) and end.state.ground_speed_m_s() < 0.05
+}
