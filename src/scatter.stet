@@ -67,8 +67,8 @@ fn Cell.mark(self, most: Int) -> Str {
 
 fn plot(points: [Point]) -> Text {
   // A few wild misses mustn't shrink the rest to a dot.
-  distances = points.map(point => point.offset_m.max_abs_component())
-  reach_m = round_reach(1.5 * spread.quantile(distances, 0.9))
+  distances = points.map(point => point.offset_m.max_abs_component()).sorted_by(meters => meters)
+  reach_m = round_reach(1.5 * spread.percentile(distances, 90))
   var cells = Map<(Int, Int), Cell>(), beyond = 0
   for point in points {
     if point.offset_m.max_abs_component() > reach_m {

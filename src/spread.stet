@@ -1,25 +1,22 @@
 // Statistics of one quantity over the trials.
-import sorted
 
 // Which end of a quantity's range is the bad one.
 pub type Danger = high | low
 
 pub const headings: List<Text> = ["best", "median", "95%", "99%", "worst"]
 
-// Returns a value for each of `headings`. 95% of the values are at least as good as the third.
+// Returns a value for each of `headings`.
 pub fn best_to_worst(values: [F64], danger: Danger) -> List<F64> {
-  require values.size > 0
-
-  [0.0, 0.5, 0.95, 0.99, 1.0].map(
-    share => quantile(values, if danger is :high { share } else { 1.0 - share })
-  )
+  ranked = values.sorted_by(value => if danger is :high { value } else { -value })
+  [0, 50, 95, 99, 100].map(percent => percentile(ranked, percent))
 }
 
-// Returns the value that has this share of the others below it.
-pub fn quantile(values: [F64], share: F64) -> F64 {
-  require values.size > 0, 0.0 <= share <= 1.0
+// Returns the first value by which this share of them has been reached. It never interpolates, so
+// an infinity can stand for "never".
+pub fn percentile(ranked: [F64], percent: Int) -> F64 {
+  require ranked.size > 0, 0 <= percent <= 100
 
-  (sorted.quantiles(values, [share]) else panic("the true flight has no NaNs"))[0]
+  ranked[max((ranked.size * percent).ceil_div(100) - 1, 0)]
 }
 
 pub fn mean(values: [F64]) -> F64 {
@@ -37,9 +34,14 @@ pub fn deviation(values: [F64]) -> F64? {
 
 test "percentiles run toward the dangerous end" {
   values = List.filled_by(101, i => F64(i * 37 % 101))
-  expect best_to_worst(values, :high).map(F64.round) == [0.0, 50.0, 95.0, 99.0, 100.0]
-  expect best_to_worst(values, :low).map(F64.round) == [100.0, 50.0, 5.0, 1.0, 0.0]
+  expect best_to_worst(values, :high) == [0.0, 50.0, 95.0, 99.0, 100.0]
+  expect best_to_worst(values, :low) == [100.0, 50.0, 5.0, 1.0, 0.0]
   expect best_to_worst([3.0], :low) == [3.0, 3.0, 3.0, 3.0, 3.0]
+}
+
+test "an infinity is ranked like any other value" {
+  endless = F64.infinity()
+  expect best_to_worst([2.0, endless, 1.0], :high) == [1.0, 2.0, endless, endless, endless]
 }
 
 expect mean([1.0, 2.0, 6.0]) == 3.0
