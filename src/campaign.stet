@@ -1,8 +1,10 @@
 // Flies many trials, and counts how they ended.
 import parallel
+import ./briefing { Briefing }
 import ./flight { Flight }
 import ./mission { Mission }
 import ./outcome { Outcome, Verdict }
+import ./window { LastChance }
 
 // Trials are numbered from 1. The limit keeps their results in memory.
 pub type TrialNumber = Int where 1 <= it <= 1_000_000
@@ -15,6 +17,7 @@ pub data Trial {
   has_diverted: Bool,
   // It saw a hazard at its last target, and no diversion was accepted.
   was_left_at_unsafe_site: Bool,
+  last_chances: List<LastChance?>,  // for each site but the primary one
 }
 
 fn burned_by_phase(plan: Mission, flown: Flight) -> List<F64?> {
@@ -28,18 +31,31 @@ fn burned_by_phase(plan: Mission, flown: Flight) -> List<F64?> {
   burned_kg
 }
 
+fn last_chances(plan: Mission, approach: Flight) -> List<LastChance?> {
+  briefing = Briefing(plan)
+  List.filled_by(plan.sites.size - 1, i => window.last_chance(briefing, approach, i + 1))
+}
+
 pub fn fly_trial(plan: Mission, seed: Int, number: Int) -> Trial {
   claim result.number == number
 
   flown = flight.fly(plan, seed, number)
+  has_diverted = flown.log.any(entry => entry.happening is :asked_to_divert(:accepted(_)))
+
   Trial {
     number,
     verdict: outcome.judge(plan, flown.ending),
     burned_kg: burned_by_phase(plan, flown),
-    has_diverted: flown.log.any(entry => entry.happening is :asked_to_divert(:accepted(_))),
+    has_diverted,
     was_left_at_unsafe_site: flown.log.any(
       entry => entry.happening == :saw_hazard(flown.ending.site)
     ),
+    // A diversion cuts the approach short, so then the same errors are flown over clear ground.
+    last_chances: if has_diverted {
+      last_chances(plan, flight.fly(plan.without_hazards(), seed, number))
+    } else {
+      last_chances(plan, flown)
+    },
   }
 }
 

@@ -6,6 +6,7 @@ import ./outcome { Outcome }
 import ./replay
 import ./scatter
 import ./spread { Danger }
+import ./window_report
 
 fn spread_heading() -> List<Text> { [""] + spread.headings }
 
@@ -91,6 +92,7 @@ pub fn run(plan: Mission, seed: Int, count: TrialNumber) -> Text {
     scatter.section(plan, trials),
     fuel_section(plan, trials, ideal),
     diversions_section(trials),
+    window_report.section(plan, trials, ideal),
     "The worst trial\n" + replay.replay(plan, seed, worst.number, none),
   ]
 

@@ -1,0 +1,43 @@
+import ./campaign
+import ./mission { Amount, Mission }
+import ./samples { with_crater }
+
+fn chance_at(plan: Mission, site: Int, trial: Int = 1) -> LastChance? {
+  last_chance(Briefing(plan), flight.fly(plan, 1, trial), site)
+}
+
+test "a hazard that's seen at the last chance is escaped, and one that's seen just after isn't" {
+  var plan = samples.example().without_hazards()
+  plan.sites = [plan.sites[0], plan.sites[each(1, 2, 3)]]
+  trial = each(1..=3)
+  chance = chance_at(plan, 1, trial) else panic("every site is affordable at first")
+  in_time = flight.fly(with_crater(plan, 0, Amount(chance.altitude_m + 1e-6)), 1, trial)
+  too_late = flight.fly(with_crater(plan, 0, Amount(chance.altitude_m - 1e-6)), 1, trial)
+  expect in_time.ending.site == 1 and too_late.ending.site == 0
+  expect chance.seconds_before_end.is_near(
+    too_late.ending.truth.seconds - F64(in_time.log[0].second),
+    1e-9,
+  )
+}
+
+test "the floor ends the chance of a near site, and the fuel that of a far one" {
+  expect chance_at(samples.perfect(), 1) is some(near) and not near.is_ended_by_fuel
+  expect chance_at(samples.perfect(), 3) is some(far) and far.is_ended_by_fuel
+}
+
+test "a larger reserve ends the chance higher up, or leaves none" {
+  var plan = samples.perfect()
+  usual = chance_at(plan, 2) else panic("it's affordable")
+  plan.lander.reserve_kg = 35.0
+  expect chance_at(plan, 2) is some(sooner) and sooner.altitude_m > usual.altitude_m
+  plan.lander.reserve_kg = 60.0
+  expect chance_at(plan, 2) is none
+}
+
+test "a trial's last chances don't depend on whether it diverted" {
+  clear = samples.example().without_hazards()
+  diverted = campaign.fly_trial(with_crater(clear, 0, 700.0), 1, 2)
+  expect diverted.has_diverted
+  expect diverted.last_chances
+    == [chance_at(clear, 1, 2), chance_at(clear, 2, 2), chance_at(clear, 3, 2)]
+}

@@ -1,0 +1,28 @@
+import ./samples { cells }
+
+fn trial_with(chance: LastChance?) -> Trial {
+  Trial { ..campaign.fly_trial(samples.perfect(), 1, 1), last_chances: [chance, none, none] }
+}
+
+test "trials in which a site was never affordable stay in its figures" {
+  late =
+    trial_with(LastChance { altitude_m: 8.0, seconds_before_end: 7.0, is_ended_by_fuel: false })
+  early =
+    trial_with(LastChance { altitude_m: 90.0, seconds_before_end: 40.0, is_ended_by_fuel: true })
+  report = section(samples.perfect(), [early, trial_with(none), late, early], late)
+  expect cells(report, "Bela,") == ["150", "m", "away"]
+  expect cells(report, "altitude, m ") == ["8.0", "90.0", "never", "never", "never", "8.0", "50.0%"]
+  expect cells(report, "seconds to go") == ["7.0", "40.0", "never", "never", "never", "7.0"]
+}
+
+test "a diversion's predicted margin is shown even where it would be refused" {
+  row = cells(ideal_margins(samples.example()), "final descent")
+  expect row == ["10", "6.39", "-4.33", "no", "path"]
+}
+
+test "a mission may have just one site" {
+  var plan = samples.perfect()
+  plan.sites.truncate(1)
+  trial = campaign.fly_trial(plan, 1, 1)
+  expect section(plan, [trial], trial) == "There's no other site to divert to.\n"
+}
