@@ -48,12 +48,17 @@ pub data Flight { samples: List<Sample>, log: List<Entry>, ending: Ending }
 
 // A trial's errors depend only on the seed and its number.
 pub fn fly(plan: Mission, seed: Int, trial: Int) -> Flight {
+  fly_briefed(plan, Briefing(plan), seed, trial)
+}
+
+// The pilot may be briefed for other errors than those that the world has.
+pub fn fly_briefed(plan: Mission, briefing: Briefing, seed: Int, trial: Int) -> Flight {
   // The pilot is told nothing but what the sensors have just read.
   claim before Pilot.observe(_, told) {
     last World.measure returned measured and identical(measured, told)
   }
 
-  var world = World(plan, random.stream(seed, trial)), pilot = Pilot(Briefing(plan))
+  var world = World(plan, random.stream(seed, trial)), pilot = Pilot(briefing)
   var samples = List<Sample>(), now = truth_of(world, 0)
   var is_on_ground = now.state.altitude_m() <= 0.0  // An error can put the start below the ground.
   tick_limit = (plan.phases.sum(phase => phase.seconds) + overrun_s) * moon.ticks_per_second

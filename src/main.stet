@@ -2,6 +2,7 @@
 import cli
 import io
 import system
+import ./budget
 import ./campaign { TrialNumber }
 import ./mission { Seconds }
 import ./replay
@@ -10,6 +11,7 @@ import ./report
 // Rehearses a lunar landing that a mission file describes.
 type Command =
   | run(mission: cli.File, RunOptions)  // fly many trials, and report on them
+  | budget(mission: cli.File, RunOptions)  // show what each error costs by itself
   | replay(mission: cli.File, trial: TrialNumber, ReplayOptions)  // show one trial's flight
 
 data RunOptions {
@@ -36,6 +38,7 @@ fn load(file: cli.File) -> mission.Mission {
 fn carry_out(command: Command) -> Text {
   match command {
     :run(file, options) => report.run(load(file), options.seed, options.trials)
+    :budget(file, options) => budget.budget(load(file), options.seed, options.trials)
     :replay(file, trial, options) => replay.replay(load(file), options.seed, trial, options.every)
   }
 }

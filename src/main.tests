@@ -17,6 +17,13 @@ test "run flies the trials that are asked for" with scenarios {
   })
 }
 
+test "budget flies the trials that are asked for" with scenarios {
+  with_tool(() => {
+    expect run_command("budget m.json --trials 2 --seed 5")
+      == CommandResult { stdout: budget.budget(samples.example(), 5, 2) }
+  })
+}
+
 test "replay shows the trial that's asked for" with scenarios {
   with_tool(() => {
     expect run_command("replay m.json 3 --seed 9 --every 500")

@@ -1,0 +1,96 @@
+// Shows what each error costs, by flying the same trials with only that error switched on.
+import parallel
+import ./briefing { Briefing }
+import ./campaign { TrialNumber }
+import ./flight
+import ./layout { columns, fixed }
+import ./mission { Errors, Mission }
+import ./outcome
+import ./spread
+
+table Source       | label: Str {
+  start            | "start position and velocity"
+  thrust           | "thrust"
+  specific_impulse | "specific impulse"
+  pointing         | "pointing"
+  fuel_gauge       | "fuel gauge"
+  accelerometer    | "accelerometer"
+  altimeter        | "altimeter"
+  velocimeter      | "velocimeter"
+  terrain_camera   | "terrain camera"
+}
+
+fn only(source: Source, all: Errors) -> Errors {
+  var errors = all.zeroed()
+  match source {
+    :start => {
+      errors.start_position_m = all.start_position_m
+      errors.start_velocity_m_s = all.start_velocity_m_s
+    }
+    :thrust => errors.thrust_percent = all.thrust_percent
+    :specific_impulse => errors.specific_impulse_percent = all.specific_impulse_percent
+    :pointing => errors.pointing_deg = all.pointing_deg
+    :fuel_gauge => errors.fuel_gauge_kg = all.fuel_gauge_kg
+    :accelerometer => errors.accelerometer_m_s2 = all.accelerometer_m_s2
+    :altimeter => errors.altimeter_m = all.altimeter_m
+    :velocimeter => errors.velocimeter_m_s = all.velocimeter_m_s
+    :terrain_camera => errors.terrain_camera_m = all.terrain_camera_m
+  }
+
+  errors
+}
+
+// What every row shares. The navigation filter stays tuned for all of the mission's errors. If it
+// were told that the other sensors are perfect, it would ignore the faulty one, and hide its cost.
+data Study { briefing: Briefing, seed: Int, count: TrialNumber, ideal_margin_kg: F64 }
+
+fn high_end(values: [F64], places: Int) -> Text {
+  if values.is_empty() { return "-" }
+  fixed(spread.percentile(values.sorted_by(value => value), 95), places)
+}
+
+fn Study.row(self, label: Str, plan: Mission) -> List<Text> {
+  verdicts = parallel.filled_by(@count, i => {
+    outcome.judge(plan, flight.fly_briefed(plan, @briefing, @seed, i + 1).ending)
+  })
+
+  extra_kg = verdicts.map(verdict => @ideal_margin_kg - verdict.margin_kg)
+  touchdowns = verdicts.filter_map(verdict => verdict.touchdown)
+  [
+    "{label}",
+    fixed(spread.mean(extra_kg), 2),
+    high_end(extra_kg, 2),
+    fixed(extra_kg.max() else panic("there's at least one trial"), 2),
+    high_end(touchdowns.map(it => it.offset_m.length()), 1),
+    high_end(touchdowns.map(it => it.sink_m_s), 2),
+    verdicts.count(verdict => verdict.outcome is not :safe).with_commas(),
+  ]
+}
+
+pub fn budget(plan: Mission, seed: Int, count: TrialNumber) -> Text {
+  ideal = outcome.judge(plan, flight.fly(plan.ideal(), seed, 1).ending)
+  study = Study { briefing: Briefing(plan), seed, count, ideal_margin_kg: ideal.margin_kg }
+  var rows: List<List<Text>> = [
+    ["", "mean", "95%", "worst", "95%", "95%", "trials"],
+    ["", "extra kg", "extra kg", "extra kg", "miss, m", "sink, m/s", "not safe"],
+  ]
+
+  for source in Source.all {
+    errors = only(source, plan.errors)
+    if errors == plan.errors.zeroed() { continue }
+    rows.push(study.row(source.label, Mission { ..plan.without_hazards(), errors }))
+  }
+
+  rows.push(study.row("all errors", plan.without_hazards()))
+  if plan != plan.without_hazards() {
+    rows.push(study.row("hazards alone", plan.without_errors()))
+    rows.push(study.row("all errors and hazards", plan))
+  }
+
+  """
+    {plan.name}: {count.with_noun("trial", "trials")} of seed {seed} for each row
+    Extra fuel is beyond the flight with no errors, which {ideal.outcome.label} (margin {fixed(ideal.margin_kg, 2)} kg).
+
+    {columns(rows, [0])}
+    """
+}

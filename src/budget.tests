@@ -1,0 +1,36 @@
+import ./report
+import ./samples { cells }
+
+test "the rows are the errors that the mission has" {
+  var plan = samples.perfect()
+  plan.errors.pointing_deg = 1.0
+  labels = budget(plan, 1, 2).lines()[5..].map(line => line.trim().cut_text("  ").0)
+  expect labels == ["pointing", "all errors"]
+}
+
+test "each source switches on something, and no two overlap" {
+  all = samples.example().errors
+  expect Source.all.all(source => only(source, all) != all.zeroed())
+  for one in Source.all {
+    for other in Source.all {
+      expect only(other, only(one, all)) == if one == other { only(one, all) } else { all.zeroed() }
+    }
+  }
+}
+
+test "a poor engine costs fuel but not accuracy, and a biased camera the reverse" {
+  text = budget(samples.example(), 1, 20)
+  figure = [cells(text, "specific impulse"), cells(text, "terrain camera")].map(
+    row => row.map(cell => cell.to_float() else panic("it's a number"))
+  )
+  expect figure[0][2] > 1.0 and figure[0][3] == 0.0
+  expect figure[1][2] < 0.5 and figure[1][3] > 5.0
+}
+
+test "the last row is the run's own trials" {
+  plan = samples.with_crater(samples.risky(), 0, 40.0)
+  last = cells(budget(plan, 3, 10), "all errors and hazards")
+  run = report.run(plan, 3, 10)
+  expect last[3] == cells(run, "miss, m")[2] and last[4] == cells(run, "sink, m/s")[2]
+  expect last[5].to_int().map(count => "{10 - count}") == cells(run, "landed safely")[0]
+}
