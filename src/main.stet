@@ -49,6 +49,9 @@ fn main() -> u8 {
     return io.report(2, "lunar-descent: {system.unquoted_line(e.message)}")
   }
 
-  io.write_stdout(output) catch e { return io.report(3, "lunar-descent: output was lost: {e}") }
+  io.with_stdout(add => add(output)) catch e {
+    return io.report(3, "lunar-descent: output was lost: {e}")
+  }
+
   0
 }

@@ -1,5 +1,5 @@
 // These tests run the real main on a simulated machine.
-import server/scenarios { CommandResult, run_command, write_file }
+import server/scenarios { CommandResult, run_command, start_command, write_file }
 import ./samples
 
 fn with_tool(scene: fn()) {
@@ -52,5 +52,13 @@ test "a wrong command line is refused" with scenarios {
       result = run_command(arguments)
       expect result.exit_code == 2 and result.stdout == ""
     }
+  })
+}
+
+test "a reader that goes away ends the tool quietly" with scenarios {
+  with_tool(() => {
+    process = start_command("replay m.json 1 --every 1")
+    process.close_output()
+    expect process.wait_for_exit(1m) == 141
   })
 }

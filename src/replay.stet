@@ -62,12 +62,14 @@ fn motion_cells(plan: Mission, seconds: Text, state: State, site: Int) -> List<T
 fn row(plan: Mission, sample: Sample, events: [Text]) -> List<Text> {
   truth = sample.truth
   tilt = sample.direction.xy().length().atan2(sample.direction.z).to_degrees()
+  error_m = (sample.on_board.estimate.position - truth.state.position).length()
   var cells = motion_cells(plan, fixed(truth.seconds, 0), truth.state, sample.on_board.leg.site)
   cells.append([
     fixed(truth.fuel_kg, 1),
     if sample.thrust_n is some(thrust_n) { fixed(thrust_n, 0) } else { "off" },
     if sample.thrust_n is none { "" } else { fixed(tilt, 0) },
-    fixed((sample.on_board.estimate.position - truth.state.position).length(), 1),
+    // An estimate that nothing corrects can fall through the Moon's center, and overflow there.
+    if error_m.is_finite() { fixed(error_m, 1) } else { "lost" },
     events.join("; "),
   ])
 

@@ -35,3 +35,9 @@ test "a replay shows each hazard that was seen, and what came of it" {
   expect text.contains("hazard seen at Bela; can't afford Charu (predicted margin -")
   expect text.ends_with("touchdown on a crater\n")
 }
+
+test "an estimate that has overflowed is shown as lost" {
+  var sample = flight.fly(samples.perfect(), 1, 1).samples[0]
+  sample.on_board.estimate.position.z = F64.nan()
+  expect row(samples.perfect(), sample, [])[8] == "lost"
+}

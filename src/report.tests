@@ -1,4 +1,5 @@
 import ./flight
+import ./mission
 import ./outcome
 import ./samples { cells, risky }
 
@@ -43,4 +44,38 @@ test "a trial that diverts and is then stuck is in both of the diversions' rows"
   stuck = run(samples.with_crater(one_crater, 1, 40.0), 1, 2)
   expect cells(stuck, "diverted at least once") == ["2", "0"]
   expect cells(stuck, "saw a hazard, and couldn't leave") == ["2", "0"]
+}
+
+// Each of these takes one part of the example to the end of its range.
+table Extreme        | part: Str                   | replacement: Str {
+  weightless         | `"dry_kg": 785`             | `"dry_kg": 0.001`
+  huge_tank          | `"fuel_kg": 965`            | `"fuel_kg": 1e7`
+  huge_engine        | `"max_n": 3400`             | `"max_n": 1e7`
+  no_throttle        | `"min_n": 800`              | `"min_n": 3400`
+  thirsty            | `"specific_impulse_s": 310` | `"specific_impulse_s": 10`
+  frugal             | `"specific_impulse_s": 310` | `"specific_impulse_s": 10000`
+  backward           | `"forward_m_s": 1680`       | `"forward_m_s": -5000`
+  low_start          | `"altitude_m": 30000`       | `"altitude_m": 0.001`
+  high_start         | `"altitude_m": 30000`       | `"altitude_m": 1e7`
+  hurried            | `"seconds": 680`            | `"seconds": 1`
+  creeping           | `"final_descent_m_s": 1`    | `"final_descent_m_s": 0.001`
+  plunging           | `"final_descent_m_s": 1`    | `"final_descent_m_s": 1e7`
+  far_site           | `"crossrange_m": 90`        | `"crossrange_m": 500000`
+  wild_start         | `"start_velocity_m_s": 0.2` | `"start_velocity_m_s": 10000`
+  wild_accelerometer | `"bias": 0.0005`            | `"bias": 20`
+  wild_gauge         | `"fuel_gauge_kg": 2`        | `"fuel_gauge_kg": 10000`
+  no_altimeter       | `"below_m": 20000`          | `"below_m": 0`
+}
+
+test "an absurd mission still gets a whole report" (extremes: [Extreme; 4]) {
+  set_time_limit(120s)
+  var source: Text = samples.example_json
+  for extreme in Set.of(extremes) {
+    expect samples.example_json.contains(extreme.part)
+    source = source.replace(extreme.part, extreme.replacement)
+  }
+
+  report = run(mission.parse(source), 1, 1)
+  expect cells(report, "total") == ["1"]
+  expect not report.contains("NaN") and not report.contains("Infinity")
 }

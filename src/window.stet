@@ -6,7 +6,7 @@ import ./flight { Flight }
 pub data LastChance {
   altitude_m: F64,
   seconds_before_end: F64,
-  // A second later there's still a path, but it would use the reserve.
+  // A second later it's refused for want of fuel, and not for want of a path.
   is_ended_by_fuel: Bool,
 }
 
@@ -15,6 +15,13 @@ pub data LastChance {
 pub fn last_chance(briefing: Briefing, flown: Flight, site: Int) -> LastChance? {
   var is_ended_by_fuel = false
   for sample in reverse flown.samples {
+    // No search is needed once the reserve is being spent, which may be for hours of a failed
+    // flight.
+    if sample.on_board.gauge_kg < briefing.lander.reserve_kg {
+      is_ended_by_fuel = true
+      continue
+    }
+
     match diversion.assess(briefing, sample.on_board, [site]) {
       :accepted(_) => return LastChance {
         altitude_m: sample.truth.state.altitude_m(),
