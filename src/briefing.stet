@@ -24,6 +24,11 @@ pub fn Briefing.new(plan: Mission) -> Briefing {
   }
 }
 
+// Two missions that differ only in their hazards give the same briefing.
+pub proof fn hazards_are_hidden(plan: Mission) {
+  claim identical(Briefing(plan), Briefing(plan.without_hazards()))
+}
+
 // The part of the flight that's being flown. `phase` is an index into the phases, and one past the
 // last of them is the final descent, which has no set time.
 pub data Leg { site: Int, phase: Int, ticks_left: Int }

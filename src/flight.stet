@@ -58,6 +58,13 @@ pub fn fly_briefed(plan: Mission, briefing: Briefing, seed: Int, trial: Int) -> 
     last World.measure returned measured and identical(measured, told)
   }
 
+  // In every tick, the engine is held to the throttle range of this mission's lander.
+  claim every World.advance returned thrust {
+    if thrust is some(thrust_n) {
+      plan.lander.throttle.min_n <= thrust_n <= plan.lander.throttle.max_n
+    }
+  }
+
   var world = World(plan, random.stream(seed, trial)), pilot = Pilot(briefing)
   var samples = List<Sample>(), now = truth_of(world, 0)
   var is_on_ground = now.state.altitude_m() <= 0.0  // An error can put the start below the ground.

@@ -68,6 +68,18 @@ pub data Verdict {
 }
 
 pub fn judge(plan: Mission, ending: Ending) -> Verdict {
+  // Nobody is told that a landing was safe when it would have broken the lander, or missed the
+  // site.
+  claim if result.outcome == :safe {
+    ending.is_on_ground
+      and ending.hazard is none
+      and ending.truth.fuel_kg >= plan.lander.reserve_kg
+      and -ending.truth.state.velocity.z <= plan.lander.max_sink_m_s
+      and ending.truth.state.velocity.xy().length() <= plan.lander.max_ground_speed_m_s
+      and moon.ground_offset(plan.sites[ending.site].center(), ending.truth.state.position).length()
+        <= plan.sites[ending.site].radius_m
+  }
+
   touchdown = touchdown_of(plan, ending)
   Verdict {
     outcome: classify(plan.lander, touchdown, ending.truth.fuel_kg),
