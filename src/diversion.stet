@@ -21,6 +21,7 @@ const longest_delay_s = 3600
 
 // Returns the fuel that's left at the end of the leg, or none if it can't be flown.
 fn fuel_at_gate_kg(briefing: Briefing, now: Situation, leg: Leg) -> F64? {
+  if leg.seconds_left() < guidance.shortest_s { return none }
   path = Path(now.estimate, briefing.gate(leg), leg.seconds_left())
   if not (path.lowest_altitude_m() >= briefing.diversion_floor_m) { return none }
 
@@ -35,7 +36,7 @@ fn fuel_at_gate_kg(briefing: Briefing, now: Situation, leg: Leg) -> F64? {
 
 // Delays the leg by more and more, until it can be flown and more delay would only cost fuel.
 fn cheapest_timing(briefing: Briefing, now: Situation, on_time: Leg) -> Leg? {
-  var best: (Leg, F64)? = none, delay_s = if on_time.ticks_left == 0 { 1 } else { 0 }
+  var best: (Leg, F64)? = none, delay_s = 0
   while delay_s <= longest_delay_s {
     leg = Leg { ..on_time, ticks_left: on_time.ticks_left + delay_s * moon.ticks_per_second }
     left_kg = fuel_at_gate_kg(briefing, now, leg)

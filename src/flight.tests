@@ -63,6 +63,16 @@ test "thrust stays in its range until the tank is empty, even if the plan asks f
   }
 }
 
+test "a string of one-second phases is flown as calmly as one long one" {
+  var plan = samples.example().without_hazards()
+  brief = mission.Phase { ..plan.phases[4], seconds: 1 }
+  plan.phases = plan.phases[..4] + List.filled(22, brief) + plan.phases[5..]
+  for sample in fly(plan, 1, each(1, 2, 94)).samples[972..994] {
+    expect sample.truth.state.velocity.length() < 1.0
+    expect sample.thrust_n is some(thrust_n) and 800.0 < thrust_n < 2000.0
+  }
+}
+
 test "a lander that runs dry falls to the ground" {
   var plan = samples.perfect()
   plan.lander.fuel_kg = 600.0

@@ -26,6 +26,19 @@ pub fn Path.new(start: State, end: State, seconds: F64) -> Path {
   }
 }
 
+// No path is planned over less time than this, since it would answer noise with ever more thrust.
+pub const shortest_s = 4.0
+
+// The path to a gate. If the gate is due too soon, it aims past it, along the gate's velocity.
+pub fn Path.through(start: State, gate: State, seconds: F64) -> Path {
+  beyond_s = max(shortest_s - seconds, 0.0)
+  Path(
+    start,
+    State { ..gate, position: gate.position + gate.velocity * beyond_s },
+    seconds + beyond_s,
+  )
+}
+
 // The final descent always plans this far ahead, since it can't tell just when the ground will
 // come.
 const look_ahead_s = 8.0

@@ -9,12 +9,13 @@ import ./moon { State, Vector }
 import ./navigation { Navigator }
 import ./signals { Command, Readings }
 
-// This close to a gate, the last path is kept. Replanning would answer noise with ever more thrust.
-const hold_s = 4.0
-
 pub type Happening = saw_hazard(site: Int) | asked_to_divert(Answer)
 
 pub data Entry { second: Int, happening: Happening }
+
+// A path, and the time that its leg had left when it was planned. The last seconds before a gate
+// are flown on the latest one.
+data Planned { path: Path, seconds_left: F64 }
 
 pub type Pilot {
   pub readonly leg: Leg,
@@ -22,7 +23,7 @@ pub type Pilot {
   pub readonly log: List<Entry> = [],
   briefing: Briefing,
   navigator: Navigator,
-  path: Path? = none,  // the latest that was planned for this leg
+  planned: Planned? = none,  // for this leg
   ticks: Int = 0,
   ruled_out: List<Int> = [],  // the sites at which a hazard has been seen
 }
@@ -68,7 +69,7 @@ fn Pilot.count_tick(edit self) {
   @leg.ticks_left -= 1
   if @leg.ticks_left == 0 {
     @leg = @briefing.leg(@leg.site, @leg.phase + 1)
-    @path = none
+    @planned = none
   }
 }
 
@@ -90,7 +91,7 @@ fn Pilot.try_to_divert(edit self) {
   answer = diversion.assess(@briefing, @situation(), others)
   if answer is :accepted(route) {
     @leg = route.leg
-    @path = none
+    @planned = none
   }
 
   // It asks again each second, and only the first of a run of refusals is worth noting.
@@ -113,13 +114,16 @@ pub fn Pilot.steer(edit self) -> Command {
 
 fn Pilot.push_to_gate(edit self) -> Vector {
   seconds_left = @leg.seconds_left()
-  path = match @path {
-    some(held) if seconds_left < hold_s => held
-    else => Path(@estimate(), @briefing.gate(@leg), seconds_left)
+  planned = match @planned {
+    some(held) if seconds_left < guidance.shortest_s => held
+    else => Planned {
+      path: Path.through(@estimate(), @briefing.gate(@leg), seconds_left),
+      seconds_left,
+    }
   }
 
-  @path = path
-  path.push_at(path.seconds - seconds_left + moon.tick_s / 2.0)
+  @planned = planned
+  planned.path.push_at(planned.seconds_left - seconds_left + moon.tick_s / 2.0)
 }
 
 fn Pilot.push_to_ground(self) -> Vector {
