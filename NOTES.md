@@ -3,6 +3,7 @@
 ## Open questions
 - SPEC.md doesn't say what a lander does when its site is unsafe and no diversion is affordable. Here it carries on to that site, and keeps asking once a second.
 - SPEC.md doesn't say whether a soft landing that has eaten into the reserve is a success. Here it's an outcome of its own, and isn't counted as a safe landing.
+- SPEC.md doesn't mention attitude. Here there's no limit on tilt or on how fast the lander turns, which flatters very late diversions.
 
 ## Rules that must always hold
 1. Guidance knows only what the sensors have told it. It never sees the true state, or a hazard that the camera hasn't seen.
@@ -11,3 +12,19 @@
 4. Every trial gets exactly one outcome, and failures stay in the totals.
 5. A trial is called a safe landing only if it was one: slow enough, on its site, clear of hazards, and with the reserve intact.
 6. The same mission and seed give the same report, and a replay shows the very flight that was counted.
+
+## Other rules
+- The engine burns from the start until touchdown or an empty tank. It can't be switched off to coast.
+- Guidance never plans over less than 4 s. It flies the last 4 s before a gate on its latest path, and meets the gate of a shorter phase only loosely.
+- A phase ends on time, whether or not its gate was reached.
+- The hazard camera is read once a second. One hazard seen rules out its whole site for the rest of the flight.
+- A diversion flies to the gate of this phase or the next, above the new site, and never arrives sooner than the plan would have. From the final descent it goes back up to the last gate. Its fuel is counted in the phase whose gate it flies to.
+- A diversion's own leg has to be predicted to stay within the throttle range. The phases after it are taken as planned.
+- The site that leaves the most fuel is chosen, and the first listed wins a tie.
+- The first of these that applies is the outcome: never reached the ground, crashed (out of fuel, or under power), on a hazard, outside the site, used the reserve, safe. A value that's exactly at its limit passes.
+- A flight is given up two hours after its phases were due to end, or once it's 2,000 km to one side of the track.
+- The worst trial is the one whose outcome comes first in that order. Then it's the fastest crash, the widest miss of a site, or else the least fuel, and then the lowest number.
+- A trial's errors depend on the seed and its number, and not on the number of trials, the hazards or the size of the other errors.
+- A trial in which a site was never affordable counts as "never" among the last chances, and isn't counted under "ended by fuel".
+- In `budget`, the filter stays tuned for all the errors while only one is switched on.
+- A run has at most 1,000,000 trials, and a phase lasts at most 7,200 s.
