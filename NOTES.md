@@ -18,7 +18,7 @@
 - Guidance never plans over less than 4 s. It flies the last 4 s before a gate on its latest path, and meets the gate of a shorter phase only loosely.
 - A phase ends on time, whether or not its gate was reached.
 - The hazard camera is read once a second. One hazard seen rules out its whole site for the rest of the flight.
-- A diversion flies to the gate of this phase or the next, above the new site, and never arrives sooner than the plan would have. From the final descent it goes back up to the last gate. Its fuel is counted in the phase whose gate it flies to.
+- A diversion flies to the gate of this phase or the next, above the new site, and never arrives sooner than the plan would have, or more than an hour later. From the final descent it goes back up to the last gate. Its fuel is counted in the phase whose gate it flies to.
 - A diversion's own leg has to be predicted to stay within the throttle range. The phases after it are taken as planned.
 - The site that leaves the most fuel is chosen, and the first listed wins a tie.
 - The first of these that applies is the outcome: never reached the ground, crashed (out of fuel, or under power), on a hazard, outside the site, used the reserve, safe. A value that's exactly at its limit passes.
