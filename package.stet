@@ -6,4 +6,7 @@ limits src/main.stet
   // Only the loop that flies a trial can make a world, read its sensors or fire its engine.
   only src/flight may use src/world.World.new
   only src/flight may use src/world.World.measure
+  only src/flight may use src/world.World.advance
   only src/world may use src/engine.Engine.burn
+  // Its callers have to claim where the briefing came from.
+  only src/budget may use src/flight.fly_briefed

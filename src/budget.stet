@@ -5,7 +5,7 @@ import ./campaign { TrialNumber }
 import ./flight
 import ./layout { columns, fixed }
 import ./mission { Errors, Mission }
-import ./outcome
+import ./outcome { Verdict }
 import ./spread
 
 table Source       | label: Str {
@@ -49,11 +49,25 @@ fn high_end(values: [F64], places: Int) -> Text {
   fixed(spread.percentile(values.sorted_by(value => value), 95), places)
 }
 
-fn Study.row(self, label: Str, plan: Mission) -> List<Text> {
-  verdicts = parallel.filled_by(@count, i => {
-    outcome.judge(plan, flight.fly_briefed(plan, @briefing, @seed, i + 1).ending)
-  })
+fn Study.verdict(self, plan: Mission, number: Int) -> Verdict {
+  claim before flight.fly_briefed(_, briefing, _, _) { identical(briefing, @briefing) }
 
+  outcome.judge(plan, flight.fly_briefed(plan, @briefing, @seed, number).ending)
+}
+
+fn Study.verdicts(self, plan: Mission) -> List<Verdict> {
+  // Each trial is in a row once, and all of them have the same briefing.
+  claim result.size == @count
+  claim every i, verdict in result { identical(verdict, @verdict(plan, i + 1)) }
+
+  parallel.filled_by(@count, i => @verdict(plan, i + 1))
+}
+
+fn Study.row(self, label: Str, plan: Mission) -> List<Text> {
+  claim before Study.verdicts(study, _) { identical(study, self) }
+  claim never uses flight.fly_briefed except [Study.verdicts]
+
+  verdicts = @verdicts(plan)
   extra_kg = verdicts.map(verdict => @ideal_margin_kg - verdict.margin_kg)
   touchdowns = verdicts.filter_map(verdict => verdict.touchdown)
   [
@@ -68,6 +82,10 @@ fn Study.row(self, label: Str, plan: Mission) -> List<Text> {
 }
 
 pub fn budget(plan: Mission, seed: Int, count: TrialNumber) -> Text {
+  // Whichever errors a row has, its pilots are briefed from the mission alone.
+  claim before Study.row(study, _, _) { identical(study.briefing, Briefing(plan)) }
+  claim never uses flight.fly_briefed except [Study.row, flight.fly]
+
   ideal = outcome.judge(plan, flight.fly(plan.ideal(), seed, 1).ending)
   study = Study { briefing: Briefing(plan), seed, count, ideal_margin_kg: ideal.margin_kg }
   var rows: List<List<Text>> = [

@@ -5,6 +5,7 @@ import ./diversion { Situation }
 import ./mission { Mission }
 import ./moon { State, Vector }
 import ./pilot { Entry, Pilot }
+import ./signals { Command, Readings }
 import ./world { World }
 
 // A flight is given up once it has overrun its phases by more than a low orbit, or has strayed so
@@ -46,8 +47,28 @@ pub data Ending {
 
 pub data Flight { samples: List<Sample>, log: List<Entry>, ending: Ending }
 
+// A pilot that has no world to look at, and is given just this briefing and these readings.
+spec fn isolated_pilot(briefing: Briefing, history: [CallOf<World.measure>]) -> Pilot? {
+  latest = history.last() else return new_pilot(briefing)
+  after_reading(try isolated_pilot(briefing, history[..history.size - 1]), try latest.result)
+}
+
+// Only claims call these three. To a proof, none stands for a call that doesn't return.
+fn new_pilot(briefing: Briefing) -> Pilot? { Pilot(briefing) }
+
+fn next_command(take pilot: Pilot) -> Command? { pilot.steer() }
+
+fn after_reading(take pilot: Pilot, readings: Readings) -> Pilot? {
+  _ = pilot.steer()
+  pilot.observe(readings)
+  pilot
+}
+
 // A trial's errors depend only on the seed and its number.
 pub fn fly(plan: Mission, seed: Int, trial: Int) -> Flight {
+  // The briefing comes from the mission alone, so it has nothing of this trial's truth in it.
+  claim before fly_briefed(_, briefing, _, _) { identical(briefing, Briefing(plan)) }
+
   fly_briefed(plan, Briefing(plan), seed, trial)
 }
 
@@ -57,6 +78,19 @@ pub fn fly_briefed(plan: Mission, briefing: Briefing, seed: Int, trial: Int) -> 
   claim before Pilot.observe(_, told) {
     last World.measure returned measured and identical(measured, told)
   }
+
+  // Each command is the one that the briefing and the readings so far lead to, so the truth can't
+  // reach guidance in any other way, before the flight or during it.
+  claim before World.advance(_, command) {
+    isolated_pilot(briefing, World.measure.calls) is some(alone)
+      and next_command(alone) is some(expected)
+      and identical(command, expected)
+  }
+
+  // The same goes for the site that it's judged against, and the decisions that are reported.
+  claim isolated_pilot(briefing, World.measure.calls) is some(alone)
+    and result.ending.site == alone.leg.site
+    and identical(result.log, alone.log)
 
   // In every tick, the engine is held to the throttle range of this mission's lander.
   claim every World.advance returned thrust {
@@ -70,6 +104,11 @@ pub fn fly_briefed(plan: Mission, briefing: Briefing, seed: Int, trial: Int) -> 
   var is_on_ground = now.state.altitude_m() <= 0.0  // An error can put the start below the ground.
   tick_limit = (plan.phases.sum(phase => phase.seconds) + overrun_s) * moon.ticks_per_second
   for tick in 0..tick_limit {
+    invariant isolated_pilot(briefing, World.measure.calls) is some(alone)
+      and (is_on_ground or identical(alone, pilot))
+      and pilot.leg == alone.leg
+      and identical(pilot.log, alone.log)
+
     if is_on_ground or now.state.position.y.abs() > corridor_m { break }
     command = pilot.steer()
     thrust_n = world.advance(command)

@@ -102,3 +102,27 @@ test "a seed and a trial's number repeat a flight exactly" {
   expect fly(plan, 7, 3).ending != fly(plan, 7, 4).ending
   expect fly(plan, 7, 3).ending != fly(plan, 8, 3).ending
 }
+
+test "until it has a reading, the pilot steers as if the start were the planned one" {
+  var plan = samples.example()
+  plan.errors.start_velocity_m_s = 5.0
+  first = fly(plan, 1, each(1..=3)).samples[0]
+  expect first.on_board.estimate == plan.planned_start() and first.on_board.gauge_kg == 965.0
+  expect first.direction == fly(samples.perfect(), 1, 1).samples[0].direction
+  expect (first.truth.state.velocity - first.on_board.estimate.velocity).length() > 1.0
+}
+
+test "with only its accelerometer, the pilot never finds out that it started off course" {
+  var plan = samples.perfect()
+  plan.errors.altimeter_m.below_m = 0.0
+  plan.errors.velocimeter_m_s.below_m = 0.0
+  plan.errors.terrain_camera_m.below_m = 0.0
+  on_course = fly(plan, 1, 1).samples[..800]
+  plan.errors.start_position_m = 100.0
+  plan.errors.start_velocity_m_s = 0.3
+  off_course = fly(plan, 1, each(1..=3)).samples[..800]
+  expect off_course.map(it => (it.on_board, it.direction, it.thrust_n))
+    == on_course.map(it => (it.on_board, it.direction, it.thrust_n))
+  expect (off_course[799].truth.state.position - on_course[799].truth.state.position).length()
+    > 50.0
+}
