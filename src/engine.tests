@@ -19,3 +19,25 @@ test "emptying the tank gains what the rocket equation says, at any thrust" {
   expect (F64(ticks) * moon.tick_s).is_near(965.0 * 310.0 * 9.80665 / thrust_n, moon.tick_s)
   expect engine.fuel_kg == 0.0
 }
+
+// The force is the mass times the acceleration, and the mass falls during the tick.
+fn expect_true_thrust(lander: Lander, wanted_n: F64) {
+  var engine = Engine.new(lander)
+  burn = engine.burn(wanted_n) else panic("the tank is full")
+  push_m_s2 = burn.speed_gained_m_s * 4.0
+  expect 0.0 < push_m_s2 * (lander.dry_kg + engine.fuel_kg) <= burn.thrust_n * (1.0 + 1e-12)
+  expect engine.fuel_kg == 0.0
+    or push_m_s2 * (lander.dry_kg + lander.fuel_kg) >= burn.thrust_n * (1.0 - 1e-12)
+}
+
+test "any lander gains the speed that the reported thrust gives" (lander: Lander, wanted_n: F64) {
+  expect_true_thrust(lander, wanted_n)
+}
+
+test "a thrust that's tiny beside the mass isn't rounded out of its range" {
+  var lander = samples.example().lander
+  lander.dry_kg = 1e7
+  lander.specific_impulse_s = 10_000.0
+  lander.throttle = Throttle { min_n: 0.001, max_n: each(0.001, 0.002) }
+  expect_true_thrust(lander, 1.0)
+}

@@ -27,6 +27,10 @@ pub type World {
   last_push: Vector,
   rng: Rng,
 }
+  // Nothing else moves the lander or touches its tank.
+  claim every method except [advance] {
+    identical(@state, old @state) and identical(@engine, old @engine)
+  }
 
 // Every error is drawn even if its spread is zero, so that switching one off leaves the others as
 // they were.
@@ -40,6 +44,9 @@ fn draw_vector(edit rng: Rng, spread: F64) -> Vector {
 fn draw_scale(edit rng: Rng, percent: F64) -> F64 { draw(edit rng, percent / 100.0).exp() }
 
 pub fn World.new(mission: Mission, take rng: Rng) -> World {
+  claim result.engine.fuel_kg == mission.lander.fuel_kg
+  claim result.engine.dry_kg == mission.lander.dry_kg
+
   errors = mission.errors
   planned = mission.planned_start()
   state = State {
@@ -63,6 +70,34 @@ pub fn World.new(mission: Mission, take rng: Rng) -> World {
   World { state, engine, terrain, errors, flaws, last_push: Vec3.zero(), rng }
 }
 
+spec fn is_within(v: Vector, limit: F64) -> Bool {
+  v.x.abs() <= limit and v.y.abs() <= limit and v.z.abs() <= limit
+}
+
+// Where the engine really pushes.
+fn nozzle_axis(direction: Vector, misalignment: Vector) -> Vector {
+  // Any direction that's near to a unit vector will do, and an error of 28 times the widest spread.
+  spec is_usual = is_within(direction, 2.0)
+    and direction.length_squared() >= 0.9
+    and is_within(misalignment, 10.0)
+
+  // A pointing error turns the push, and doesn't make it any stronger or weaker.
+  claim if is_usual { result.length_squared().is_near(1.0, 1e-12) }
+
+  turned = direction + misalignment.cross(direction)
+  prove if is_usual { is_within(turned, 100.0) }
+  prove if is_usual { turned.length_squared() >= 0.25 }
+  unit_along(turned)
+}
+
+fn unit_along(v: Vector) -> Vector {
+  claim if is_within(v, 100.0) and v.length_squared() >= 0.25 {
+    result.length_squared().is_near(1.0, 1e-12)
+  }
+
+  v.normalize_or_zero()
+}
+
 // Flies for one tick. Returns the thrust that the engine really gave, or none if its tank was
 // empty.
 pub fn World.advance(edit self, command: Command) -> F64? {
@@ -70,8 +105,20 @@ pub fn World.advance(edit self, command: Command) -> F64? {
   claim (result is none) == (old @engine.fuel_kg == 0.0)
   claim @engine.throttle == old @engine.throttle
 
+  // That thrust is paid for, and it's all that moves the lander, besides gravity.
+  claim if result is some(thrust_n) {
+    identical(@engine.fuel_kg, old @engine.fuel_kg - (old @engine).price_kg(thrust_n))
+  }
+
+  spec gain_m_s = if result is some(thrust_n) { (old @engine).gain_m_s(thrust_n) } else { 0.0 }
+  claim identical(
+    @last_push,
+    nozzle_axis(command.direction, @flaws.misalignment) * (gain_m_s / moon.tick_s),
+  )
+  claim identical(@state, (old @state).after_tick(@last_push))
+
   burn = @engine.burn(command.thrust_n * @flaws.thrust_scale)
-  direction = (command.direction + @flaws.misalignment.cross(command.direction)).normalize_or_zero()
+  direction = nozzle_axis(command.direction, @flaws.misalignment)
   @last_push = direction * ((burn?.speed_gained_m_s else 0.0) / moon.tick_s)
   @state = @state.after_tick(@last_push)
   burn?.thrust_n

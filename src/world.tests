@@ -76,3 +76,41 @@ test "an engine that runs strong or weak still stays in its range" (seed: u16) {
     expect world.advance(Command { ..straight_up, thrust_n }) is some(n) and 800.0 <= n <= 3400.0
   }
 }
+
+type Tenths = Int where -10 <= it <= 10
+type Newtons = Int where 0 <= it <= 5000
+
+// This looks only at the motion and the tank, as someone outside the lander could.
+test "the force that moves the lander is in range and paid for, however poor the engine" (
+  seed: u16,
+  wanted_n: Newtons,
+  x: Tenths,
+  y: Tenths,
+  z: Tenths,
+) {
+  var plan = starting_at(100.0, samples.perfect())
+  plan.errors.thrust_percent = 20.0
+  plan.errors.pointing_deg = 20.0
+  var world = World(plan, random.new(seed))
+  direction = vec3(F64(x), F64(y), F64(z)).normalize() else straight_up.direction
+  for _ in 0..3 {
+    (coasted, fuel_kg) = (world.state.after_tick(Vec3.zero()), world.engine.fuel_kg)
+    thrust_n = world.advance(Command { thrust_n: F64(wanted_n), direction }) else panic("it's full")
+    mass_kg = 785.0 + (fuel_kg + world.engine.fuel_kg) / 2.0
+    force_n = mass_kg * (world.state.velocity - coasted.velocity).length() / 0.25
+    expect 799.99 <= force_n <= 3400.01 and force_n.is_near(thrust_n, 0.01)
+    expect ((fuel_kg - world.engine.fuel_kg) / 0.25 * 310.0 * 9.80665).is_near(force_n, 0.01)
+  }
+}
+
+test "the last of the fuel gives only its share of a push, and then the lander coasts" {
+  var plan = starting_at(100.0, samples.perfect())
+  plan.lander.reserve_kg = 0.0
+  plan.lander.fuel_kg = 0.01
+  var world = World(plan, random.new(1))
+  falling = world.state.after_tick(Vec3.zero())
+  expect world.advance(straight_up) == 2000.0 and world.engine.fuel_kg == 0.0
+  expect (world.state.velocity - falling.velocity).z.is_near(310.0 * 9.80665 * 0.01 / 785.0, 1e-6)
+  coasted = world.state.after_tick(Vec3.zero())
+  expect world.advance(straight_up) is none and world.state == coasted
+}
