@@ -4,6 +4,7 @@
 - SPEC.md doesn't say what a lander does when its site is unsafe and no diversion is affordable. Here it carries on to that site, and keeps asking once a second.
 - SPEC.md doesn't say whether a soft landing that has eaten into the reserve is a success. Here it's an outcome of its own, and isn't counted as a safe landing.
 - SPEC.md doesn't mention attitude. Here there's no limit on tilt or on how fast the lander turns, which flatters very late diversions.
+- SPEC.md doesn't say how good a diversion's predicted fuel has to be, and it has no allowance for its own error. So a diversion that's accepted right at the reserve can use a little of it, even with no errors. If a later phase is more than the engine can fly, the prediction can be far out. Should such a diversion be refused? Here it isn't.
 
 ## Rules that must always hold
 1. Guidance knows only what the sensors have told it. It never sees the true state, or a hazard that the camera hasn't seen.
@@ -20,6 +21,7 @@
 - The hazard camera is read once a second. One hazard seen rules out its whole site for the rest of the flight.
 - A diversion flies to the gate of this phase or the next, above the new site, and never arrives sooner than the plan would have, or more than an hour later. From the final descent it goes back up to the last gate. Its fuel is counted in the phase whose gate it flies to.
 - A diversion's own leg has to be predicted to stay within the throttle range. The phases after it are taken as planned.
+- A diversion is refused, as having no path, if the lander wouldn't then come down. That's when its lowest throttle exceeds its weight and slows it below 0.2 m/s in the final descent, or that descent is still unsteady after ten minutes.
 - The site that leaves the most fuel is chosen, and the first listed wins a tie.
 - The first of these that applies is the outcome: never reached the ground, crashed (out of fuel, or under power), on a hazard, outside the site, used the reserve, safe. A value that's exactly at its limit passes.
 - A flight is given up two hours after its phases were due to end, or once it's 2,000 km to one side of the track.

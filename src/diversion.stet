@@ -15,7 +15,8 @@ pub data Route { leg: Leg, fuel_left_kg: F64 }
 pub type Answer =
   | accepted(Route)
   | too_costly(Route)  // the cheapest that was found
-  | no_path            // Every path would leave the throttle range, or pass below the floor.
+  // Every path would leave the throttle range, pass below the floor or never come down.
+  | no_path
 
 const longest_delay_s = 3600
 
@@ -68,24 +69,25 @@ fn propose(briefing: Briefing, now: Situation, sites: [Int]) -> Leg? {
   sites
     .flat_map(site => legs_on_time(briefing, now.leg, site))
     .filter_map(on_time => cheapest_timing(briefing, now, on_time))
-    .min_by(leg => -fuel_at_touchdown_kg(briefing, now.estimate, now.gauge_kg, leg))
+    .min_by(leg => {
+      left_kg = fuel_at_touchdown_kg(briefing, now.estimate, now.gauge_kg, leg)
+      if left_kg is some(kg) { -kg } else { F64.infinity() }
+    })
 }
 
 pub fn assess(briefing: Briefing, now: Situation, sites: [Int]) -> Answer {
   // A diversion is accepted only if its predicted fuel leaves the reserve intact.
   claim if result is :accepted(route) {
-    route.fuel_left_kg == fuel_at_touchdown_kg(briefing, now.estimate, now.gauge_kg, route.leg)
+    fuel_at_touchdown_kg(briefing, now.estimate, now.gauge_kg, route.leg) == route.fuel_left_kg
       and route.fuel_left_kg >= briefing.lander.reserve_kg
   }
 
   claim if result is :too_costly(route) { not (route.fuel_left_kg >= briefing.lander.reserve_kg) }
 
   leg = propose(briefing, now, sites) else return :no_path
-  route = Route {
-    leg,
-    fuel_left_kg: fuel_at_touchdown_kg(briefing, now.estimate, now.gauge_kg, leg),
-  }
-
+  fuel_left_kg =
+    fuel_at_touchdown_kg(briefing, now.estimate, now.gauge_kg, leg) else return :no_path
+  route = Route { leg, fuel_left_kg }
   if route.fuel_left_kg >= briefing.lander.reserve_kg {
     :accepted(route)
   } else {

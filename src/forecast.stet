@@ -1,5 +1,7 @@
 // Predicts the fuel that the rest of a flight will take, from what's known on board.
+import vectors { vec3 }
 import ./briefing { Briefing, Leg }
+import ./engine
 import ./guidance { Path }
 import ./mission { Lander }
 import ./moon { State }
@@ -41,18 +43,71 @@ pub fn path_cost(lander: Lander, path: Path, fuel_kg: F64) -> Cost {
   Cost { fuel_left_kg: left_kg, is_within_throttle }
 }
 
-fn after_final_descent_kg(briefing: Briefing, top: State, fuel_kg: F64) -> F64 {
+// A lander that's directly above its site.
+data Descent { altitude_m: F64, sink_m_s: F64, fuel_kg: F64 }
+
+fn gravity_m_s2(altitude_m: F64) -> F64 {
+  -State {
+    position: vec3(0.0, 0.0, altitude_m),
+    velocity: vec3(0.0, 0.0, 0.0),
+  }.free_acceleration().z
+}
+
+// The fuel that's left on the ground, if the lander is near to its sink rate and can keep to it.
+fn after_steady_descent_kg(briefing: Briefing, now: Descent, gravity: F64) -> F64? {
+  excess_m_s = now.sink_m_s - briefing.final_descent_m_s
+  if excess_m_s.abs() > 0.02 * briefing.final_descent_m_s { return none }
+
   // While it settles to its sink rate, a slow lander falls behind and a fast one gets ahead. A very
-  // fast one lands before it has settled, so no more than half of the height is counted as gained.
-  excess_m_s = top.sink_m_s() - briefing.final_descent_m_s
-  gained_m = min(excess_m_s * guidance.settling_s, top.altitude_m() / 2.0)
-  seconds = (top.altitude_m() - gained_m) / briefing.final_descent_m_s
-  push_m_s2 = top.free_acceleration().length() + excess_m_s / seconds
-  fuel_kg - burned_kg(briefing.lander, fuel_kg, push_m_s2, seconds)
+  // low one lands before it has settled, so no more than half of the height is counted as gained.
+  gained_m = min(excess_m_s * guidance.settling_s, now.altitude_m / 2.0)
+  seconds = (now.altitude_m - gained_m) / briefing.final_descent_m_s
+  lander = briefing.lander
+  left_kg = now.fuel_kg - burned_kg(lander, now.fuel_kg, gravity + excess_m_s / seconds, seconds)
+  if can_push(lander, now.fuel_kg, gravity) and can_push(lander, left_kg, gravity) {
+    left_kg
+  } else {
+    none
+  }
+}
+
+// A descent that has neither landed nor become steady in this long is taken never to land.
+const longest_unsteady_s = 600
+
+// This is above zero, since a lander that would only just graze the ground could as well miss it.
+const stalled_m_s = 0.2
+
+// Follows guidance a tick at a time, until the rest is a steady sink that the throttle allows.
+// Returns none if the lander won't come down.
+fn after_final_descent_kg(briefing: Briefing, top: Descent) -> F64? {
+  lander = briefing.lander
+  gravity = gravity_m_s2(top.altitude_m / 2.0)
+  kg_per_newton = moon.tick_s / lander.exhaust_m_s()  // in a tick
+  var now = top
+  for _ in 0..longest_unsteady_s * moon.ticks_per_second {
+    if after_steady_descent_kg(briefing, now, gravity) is some(left_kg) { return left_kg }
+
+    // The engine can't be switched off, so once its lowest throttle has stopped the lander, it goes
+    // on lifting it until the tank is empty.
+    now_kg = mass_kg(lander, now.fuel_kg)
+    if now.sink_m_s < stalled_m_s and gravity * now_kg < lander.throttle.min_n { return none }
+
+    wanted_m_s2 = gravity + (now.sink_m_s - briefing.final_descent_m_s) * guidance.settling_gain
+    thrust_n = engine.limit_thrust(lander.throttle, wanted_m_s2.abs() * now_kg)
+    used_kg = thrust_n * kg_per_newton
+    push_m_s2 = thrust_n.copysign(wanted_m_s2) / mass_kg(lander, now.fuel_kg - used_kg / 2.0)
+    sink_m_s = now.sink_m_s + (gravity - push_m_s2) * moon.tick_s
+    drop_m = (now.sink_m_s + sink_m_s) / 2.0 * moon.tick_s
+    if drop_m >= now.altitude_m { return now.fuel_kg - used_kg * now.altitude_m / drop_m }
+    now = Descent { altitude_m: now.altitude_m - drop_m, sink_m_s, fuel_kg: now.fuel_kg - used_kg }
+  }
+
+  none
 }
 
 // The fuel that will be left at touchdown, after flying `leg` and every phase that follows it.
-pub fn fuel_at_touchdown_kg(briefing: Briefing, estimate: State, fuel_kg: F64, leg: Leg) -> F64 {
+// Returns none if there will be no touchdown while the engine burns.
+pub fn fuel_at_touchdown_kg(briefing: Briefing, estimate: State, fuel_kg: F64, leg: Leg) -> F64? {
   var state = estimate, left_kg = fuel_kg
   for phase in leg.phase..briefing.phases.size {
     next = if phase == leg.phase { leg } else { briefing.leg(leg.site, phase) }
@@ -62,5 +117,6 @@ pub fn fuel_at_touchdown_kg(briefing: Briefing, estimate: State, fuel_kg: F64, l
     state = gate
   }
 
-  after_final_descent_kg(briefing, state, left_kg)
+  top = Descent { altitude_m: state.altitude_m(), sink_m_s: state.sink_m_s(), fuel_kg: left_kg }
+  after_final_descent_kg(briefing, top)
 }

@@ -10,7 +10,7 @@ test "at any moment of a flight with no errors, the forecast is within 0.5 kg of
   for sample in flown.samples[..1049] {
     now = sample.on_board
     predicted_kg = fuel_at_touchdown_kg(Briefing(plan), now.estimate, now.gauge_kg, now.leg)
-    expect predicted_kg.is_near(flown.ending.truth.fuel_kg, 0.5)
+    expect predicted_kg is some(kg) and kg.is_near(flown.ending.truth.fuel_kg, 0.5)
   }
 }
 
@@ -35,4 +35,86 @@ test "the forecast counts the fuel that the lowest throttle burns, and any short
   var lander = samples.example().lander
   lander.throttle.min_n = 3040.0615  // This burns 1 kg a second.
   expect path_cost(lander, hover(30.0), 10.0).fuel_left_kg.is_near(-20.0, 1e-6)
+}
+
+test "a lander that's too light to hover still gets down, if the ground is near and it's sinking" {
+  var plan = samples.perfect()
+  plan.lander.throttle.min_n = 1400.0  // With 60 kg of fuel, it weighs 1,372 N.
+  briefing = Briefing(plan)
+  low = Descent { altitude_m: 2.0, sink_m_s: 1.0, fuel_kg: 60.0 }
+  expect after_final_descent_kg(briefing, low) is some(kg) and kg.is_near(59.05, 0.01)
+  expect after_final_descent_kg(briefing, Descent { ..low, altitude_m: 30.0 }) is none
+}
+
+// An invented mission's diversion, as it was predicted and as it was then flown with no errors.
+data Comparison {
+  burned_kg: F64,
+  unforeseen_kg: F64,  // how much more that was than the prediction
+  hover_kg_s: F64,
+  // Tiny differences decide how long such a flight takes to come down. See `is_delicate`.
+  is_delicate: Bool,
+}
+
+// A gate after a very short phase is met only loosely. A lowest throttle near the weight hardly
+// lets the lander sink. And to gain 3 m/s of sink, guidance wants no push, so the engine points
+// anywhere.
+fn is_delicate(plan: mission.Mission, later_phases: [mission.Phase], weight_n: F64) -> Bool {
+  later_phases.any(phase => phase.seconds < 4)
+    or plan.lander.throttle.min_n > 0.97 * weight_n
+    or plan.final_descent_m_s - plan.phases[plan.phases.size - 1].to.sink_m_s > 3.0
+}
+
+// Returns none if it didn't divert. It does too if the mission's own later phases held the engine
+// at an end of its range or led into the ground, since the forecast takes those phases as planned.
+fn compare(seed: Int) -> Comparison? {
+  plan = samples.invented(seed)
+  flown = flight.fly(plan, 1, 1)
+  entry = try flown.log.last()
+  :asked_to_divert(:accepted(route)) = entry.happening else return none
+  Lander { throttle, dry_kg, specific_impulse_s, .. } = plan.lander
+  later_phases = plan.phases[route.leg.phase + 1..]
+  gate_second = entry.second + route.leg.ticks_left / 4
+  descent_second = gate_second + later_phases.sum(phase => phase.seconds)
+  expect flown.samples.size > gate_second  // Its own leg never leads into the ground.
+  if flown.samples.size <= descent_second { return none }
+  for sample in flown.samples[gate_second..descent_second] {
+    if sample.thrust_n == throttle.min_n or sample.thrust_n == throttle.max_n { return none }
+  }
+
+  left_kg = flown.ending.truth.fuel_kg
+  weight_n = (dry_kg + left_kg) * 1.62
+  Comparison {
+    burned_kg: flown.samples[entry.second].truth.fuel_kg - left_kg,
+    unforeseen_kg: route.fuel_left_kg - left_kg,
+    hover_kg_s: weight_n / (specific_impulse_s * 9.81),
+    is_delicate: is_delicate(plan, later_phases, weight_n),
+  }
+}
+
+fn Comparison.expect_close(self) {
+  if @is_delicate {
+    expect @unforeseen_kg <= 0.002 * @burned_kg + 20.0 * @hover_kg_s
+  } else {
+    expect @unforeseen_kg.abs() <= 0.002 * @burned_kg + 0.5 * @hover_kg_s
+  }
+}
+
+test "for any lander and phases, a diversion burns close to what was predicted" (seed: u16) {
+  if compare(seed) is some(comparison) { comparison.expect_close() }
+}
+
+test "most invented missions do divert, and are held to the closer bound" {
+  comparisons = List.filled_by(400, seed => compare(seed)).filter_map(it => it)
+  for comparison in comparisons { comparison.expect_close() }
+  expect comparisons.count(it => not it.is_delicate) > 200
+}
+
+test "the delicate diversions that were found to be furthest out stay within their bound" {
+  comparison = compare(each(9201, 43_552, 51_664, 56_646)) else panic("it diverts")
+  comparison.expect_close()
+}
+
+test "a diversion that would only just graze the ground is refused" {
+  // Its forecast once reached the ground, and the flight missed it and rose until the tank was dry.
+  expect flight.fly(samples.invented(12_438), 1, 1).ending.site == 0
 }

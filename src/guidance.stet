@@ -46,6 +46,9 @@ const look_ahead_s = 8.0
 // The time constant with which replanning that path brings the lander to its sink rate.
 pub const settling_s = look_ahead_s / 4.0
 
+// The push that it asks for in the middle of a tick, in m/s², for each m/s of excess sink.
+pub const settling_gain = (4.0 - 3.0 * moon.tick_s / look_ahead_s) / look_ahead_s
+
 // The path that settles into a steady sink above a site.
 pub fn Path.sinking(start: State, site: Vector, sink_m_s: F64) -> Path {
   ahead = State {

@@ -49,7 +49,8 @@ pub fn Pilot.observe(edit self, readings: Readings) {
   // intact.
   claim if @leg.site != old @leg.site {
     forecast.fuel_at_touchdown_kg(@briefing, @navigator.estimate, readings.fuel_kg, @leg)
-      >= @briefing.lander.reserve_kg
+        is some(kg)
+      and kg >= @briefing.lander.reserve_kg
   }
 
   claim identical(@briefing, old @briefing)

@@ -86,3 +86,15 @@ test "with no errors, an accepted diversion lands on its site with the fuel that
 
   expect end.state.sink_m_s().is_near(1.0, 0.01) and end.state.ground_speed_m_s() < 0.05
 }
+
+test "no diversion is accepted that would leave the lander too light to come down" {
+  // It lands at the primary site weighing 1,335 N, and would weigh 1,280 N at the other.
+  var plan = with_crater(samples.perfect(), 0, 900.0)
+  plan.lander.reserve_kg = 0.0
+  plan.lander.throttle.min_n = 1340.0
+  plan.phases[5].to.altitude_m = 20.0
+  plan.sites = [plan.sites[0], mission.Site { ..plan.sites[3], downrange_m: 9000.0 }]
+  flown = flight.fly(plan, 1, 1)
+  expect flown.log.last()?.happening == :asked_to_divert(:no_path)
+  expect flown.ending.site == 0 and flown.ending.truth.state.sink_m_s() < 2.0
+}

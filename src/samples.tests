@@ -1,5 +1,6 @@
 // Missions for the tests to fly, and a helper for reading reports.
-import ./mission { Amount, Hazard, Mission }
+import random { Rng }
+import ./mission { Amount, Gate, Hazard, Lander, Mission, Offset, Phase, Positive, Site, Speed }
 
 pub const example_json: Str = embed "../examples/kalpana.json"
 
@@ -22,6 +23,82 @@ pub fn risky() -> Mission {
 pub fn with_crater(take plan: Mission, site: Int, visible_below_m: Amount) -> Mission {
   plan.sites[site].hazards.push(Hazard { name: "a crater", radius_m: 20.0, visible_below_m })
   plan
+}
+
+fn between(edit rng: Rng, low: F64, high: F64) -> F64 { low + (high - low) * rng.float() }
+
+// Each power of ten is as likely as the next.
+fn roughly(edit rng: Rng, low: F64, high: F64) -> F64 { low * (high / low).pow(rng.float()) }
+
+// Some of these can't throttle down to their own weight once their tanks are low.
+fn invented_lander(edit rng: Rng) -> Lander {
+  dry_kg = roughly(edit rng, 20.0, 20_000.0)
+  fuel_kg = dry_kg * between(edit rng, 0.2, 1.5)
+  Lander {
+    dry_kg: Positive(dry_kg),
+    fuel_kg: Positive(fuel_kg),
+    reserve_kg: Amount(fuel_kg * between(edit rng, 0.0, 0.3)),
+    throttle: mission.Throttle {
+      min_n: Positive(dry_kg * 1.62 * between(edit rng, 0.05, 1.5)),
+      max_n: Positive((dry_kg + fuel_kg) * 1.62 * between(edit rng, 1.3, 4.0)),
+    },
+    specific_impulse_s: between(edit rng, 150.0, 460.0),
+    max_sink_m_s: 5.0,
+    max_ground_speed_m_s: 1.0,
+  }
+}
+
+// A gate from which this one might be reached in so many seconds.
+fn gate_before(edit rng: Rng, gate: Gate, seconds: F64) -> Gate {
+  forward_m_s = max(gate.forward_m_s + seconds * between(edit rng, -0.5, 1.5), 0.0)
+  sink_m_s = max(gate.sink_m_s + seconds * between(edit rng, -0.4, 0.4), 0.0)
+  drop_m =
+    seconds * (max(sink_m_s + gate.sink_m_s, 0.0) / 2.0 + seconds * between(edit rng, 0.0, 0.08))
+  run_m = seconds * (forward_m_s + gate.forward_m_s) / 2.0 * between(edit rng, 0.9, 1.1)
+  Gate {
+    altitude_m: Positive(gate.altitude_m + drop_m),
+    short_of_site_m: Offset(gate.short_of_site_m + run_m),
+    forward_m_s: Speed(forward_m_s),
+    sink_m_s: Speed(sink_m_s),
+  }
+}
+
+// A mission with no errors, and a lander and phases of its own. Its primary site has a crater
+// that's seen from some height, and its other site is from 5 m to 20 km away.
+pub fn invented(seed: Int) -> Mission {
+  var rng = random.new(seed), phases = List<Phase>()
+  var gate = Gate {
+    altitude_m: Positive(roughly(edit rng, 1.0, 100.0)),
+    sink_m_s: Speed(between(edit rng, -2.0, 6.0)),
+  }
+
+  floor_m = gate.altitude_m * between(edit rng, 0.0, 0.9)
+  for _ in 0..=rng.below(4) {
+    seconds = mission.Seconds(roughly(edit rng, 1.0, 200.0).to_int() else panic("it's in range"))
+    phases.insert(0, Phase { name: "a phase", seconds, to: gate })
+    gate = gate_before(edit rng, gate, F64(seconds))
+  }
+
+  (distance_m, bearing) = (roughly(edit rng, 5.0, 20_000.0), between(edit rng, 0.0, 6.28))
+  plan = Mission {
+    name: "An invented mission",
+    lander: invented_lander(edit rng),
+    start: gate,
+    phases,
+    final_descent_m_s: Positive(roughly(edit rng, 0.3, 3.0)),
+    diversion_floor_m: Amount(floor_m),
+    sites: [
+      Site { name: "Primary", downrange_m: 0.0, crossrange_m: 0.0, radius_m: 5.0 },
+      Site {
+        name: "Other",
+        downrange_m: Offset(distance_m * bearing.cos()),
+        crossrange_m: mission.Crossrange(distance_m * bearing.sin()),
+        radius_m: 5.0,
+      },
+    ],
+  }
+
+  with_crater(plan, 0, Amount(roughly(edit rng, floor_m + 0.1, 1.5 * gate.altitude_m)))
 }
 
 // The rest of the report's first line that begins with this label, split into words.
