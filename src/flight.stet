@@ -92,6 +92,14 @@ pub fn fly_briefed(plan: Mission, briefing: Briefing, seed: Int, trial: Int) -> 
     and result.ending.site == alone.leg.site
     and identical(result.log, alone.log)
 
+  // The camera reports a site only when the lander is truly low enough to see one of its hazards.
+  claim every World.measure(measured_in) returned readings {
+    every index in readings.unsafe_sites {
+      plan.sites.get(index) is some(site)
+        and any hazard in site.hazards { measured_in.state.position.z < hazard.visible_below_m }
+    }
+  }
+
   // In every tick, the engine is held to the throttle range of this mission's lander.
   claim every World.advance returned thrust {
     if thrust is some(thrust_n) {
@@ -104,6 +112,8 @@ pub fn fly_briefed(plan: Mission, briefing: Briefing, seed: Int, trial: Int) -> 
   var is_on_ground = now.state.altitude_m() <= 0.0  // An error can put the start below the ground.
   tick_limit = (plan.phases.sum(phase => phase.seconds) + overrun_s) * moon.ticks_per_second
   for tick in 0..tick_limit {
+    // The proof finds this by itself, but slowly.
+    invariant world.terrain.is_from(plan)
     invariant isolated_pilot(briefing, World.measure.calls) is some(alone)
       and (is_on_ground or identical(alone, pilot))
       and pilot.leg == alone.leg

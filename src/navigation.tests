@@ -58,3 +58,11 @@ test "a reading as good as the estimate moves it half way" {
   expect doubt == Doubt { position: 2.0, shared: 0.5, velocity: 0.875 }
   expect doubt.weigh_velocity(7.0, 0.875) == Correction { position: 2.0, velocity: 3.5 }
 }
+
+test "the velocimeter alone corrects the velocity on every axis" (seed: u16) {
+  var plan = samples.perfect()
+  plan.errors.start_velocity_m_s = 2.0
+  plan.errors.altimeter_m.below_m = 0.0
+  plan.errors.terrain_camera_m.below_m = 0.0
+  expect error_after_hover(plan, seed).velocity.length() < 1e-4
+}

@@ -8,7 +8,17 @@ data Placed { hazard: Hazard, site: Int, center: Vector, is_overlooked: Bool }
 
 pub type Terrain { hazards: List<Placed>, camera_range_m: F64 }
 
+// Each hazard here is one that the mission lists for its site.
+pub spec fn Terrain.is_from(self, plan: Mission) -> Bool {
+  every placed in @hazards {
+    plan.sites.get(placed.site) is some(site)
+      and any hazard in site.hazards { identical(hazard, placed.hazard) }
+  }
+}
+
 pub fn Terrain.new(plan: Mission, seed: i128) -> Terrain {
+  claim result.is_from(plan)
+
   var rng = random.new(seed)
   camera = plan.errors.hazard_camera
   var hazards = List<Placed>()

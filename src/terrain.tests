@@ -38,3 +38,28 @@ test "hazards are there, and are overlooked, as often as the mission says" {
   expect 350 < terrains.count(terrain => terrain.hazard_at(over_pit) is not none) < 450
   expect 255 < terrains.count(terrain => terrain.sites_with_visible_hazards(over_pit) == [1]) < 345
 }
+
+test "every hazard of every site is there, and is seen from its own height" {
+  var plan = samples.perfect()
+  for index, edit site in plan.sites {
+    site.hazards = List.filled_by(3, i => Hazard {
+      name: "{index}.{i}",
+      downrange_m: mission.Offset(10.0 * F64(i)),
+      radius_m: 4.0,
+      visible_below_m: mission.Amount(F64(100 * index + 10 * i + 10)),
+    })
+  }
+
+  terrain = Terrain(plan, 1)
+  for index, site in plan.sites {
+    for hazard in site.hazards {
+      center = site.center() + vec3(hazard.downrange_m, 0.0, 0.0)
+      expect terrain.hazard_at(center) == hazard.name
+    }
+
+    top_m = F64(100 * index + 30)
+    expect terrain.sites_with_visible_hazards(site.center() + vec3(0.0, 0.0, top_m - 0.1))
+      .has(index)
+    expect not terrain.sites_with_visible_hazards(site.center() + vec3(0.0, 0.0, top_m)).has(index)
+  }
+}

@@ -31,6 +31,9 @@ pub type World {
   claim every method except [advance] {
     identical(@state, old @state) and identical(@engine, old @engine)
   }
+  claim every method {
+    identical(@terrain, old @terrain) and identical(@errors, old @errors)
+  }
 
 // Every error is drawn even if its spread is zero, so that switching one off leaves the others as
 // they were.
@@ -46,6 +49,7 @@ fn draw_scale(edit rng: Rng, percent: F64) -> F64 { draw(edit rng, percent / 100
 pub fn World.new(mission: Mission, take rng: Rng) -> World {
   claim result.engine.fuel_kg == mission.lander.fuel_kg
   claim result.engine.dry_kg == mission.lander.dry_kg
+  claim result.terrain.is_from(mission) and identical(result.errors, mission.errors)
 
   errors = mission.errors
   planned = mission.planned_start()
@@ -127,6 +131,12 @@ pub fn World.advance(edit self, command: Command) -> F64? {
 fn World.is_in_range(self, sensor: Sensor) -> Bool { @state.altitude_m() < sensor.below_m }
 
 pub fn World.measure(edit self) -> Readings {
+  // A sensor says nothing from above its range.
+  claim (result.altitude_m is not none) == (@state.position.z < @errors.altimeter_m.below_m)
+  claim (result.velocity is not none) == (@state.position.z < @errors.velocimeter_m_s.below_m)
+  claim (result.ground_position is not none)
+    == (@state.position.z < @errors.terrain_camera_m.below_m)
+
   push =
     @last_push + @flaws.accelerometer + draw_vector(edit @rng, @errors.accelerometer_m_s2.noise)
   altitude_m = @state.altitude_m() + @flaws.altimeter_m + draw(edit @rng, @errors.altimeter_m.noise)

@@ -114,3 +114,59 @@ test "the last of the fuel gives only its share of a push, and then the lander c
   coasted = world.state.after_tick(Vec3.zero())
   expect world.advance(straight_up) is none and world.state == coasted
 }
+
+// What each sensor gets wrong on each of its axes, in the order of `sensor_spreads`.
+fn reading_errors(edit world: World) -> List<F64> {
+  readings = world.measure()
+  push = readings.push - world.last_push
+  velocity = (readings.velocity else panic("in range")) - world.state.velocity
+  position = (readings.ground_position else panic("in range")) - world.state.position.xy()
+  altitude_m = (readings.altitude_m else panic("in range")) - world.state.altitude_m()
+  [push.x, push.y, push.z, velocity.x, velocity.y, velocity.z, position.x, position.y, altitude_m]
+}
+
+// The example's bias and noise.
+const sensor_spreads: List<(F64, F64)> = List.filled(3, (0.0005, 0.01))
+  + List.filled(3, (0.05, 0.1))
+  + [(5.0, 10.0), (5.0, 10.0), (0.3, 1.0)]
+
+// A small bias is lost beside the noise, so these two tests take one at a time.
+test "a bias has its stated size on every axis, and stays the same throughout a trial" {
+  var plan = starting_at(100.0, samples.example())
+  plan.errors.accelerometer_m_s2.noise = 0.0
+  plan.errors.velocimeter_m_s.noise = 0.0
+  plan.errors.terrain_camera_m.noise = 0.0
+  plan.errors.altimeter_m.noise = 0.0
+  var trials = List<List<F64>>()
+  for i in 0..2000 {
+    var world = World(plan, random.stream(1, i))
+    trials.push(reading_errors(edit world))
+    expect reading_errors(edit world) == trials[i]
+  }
+
+  for axis, (bias, _) in sensor_spreads {
+    expect (root_mean_square(trials.map(errors => errors[axis])) / bias).is_near(1.0, 0.05)
+  }
+}
+
+test "noise has its stated size on every axis, and is drawn afresh for each reading" {
+  var world = World(starting_at(100.0, samples.example()), random.new(1))
+  readings = List.filled_by(4001, _ => reading_errors(edit world))
+  for axis, (_, noise) in sensor_spreads {
+    // The change from one reading to the next has no bias, and twice the variance.
+    changes = List.filled_by(4000, i => readings[i + 1][axis] - readings[i][axis])
+    expect (root_mean_square(changes) / noise).is_near(2.0.sqrt(), 0.07)
+  }
+}
+
+test "the start is off by its stated spread on every axis" {
+  plan = samples.example()
+  planned = plan.planned_start()
+  starts = List.filled_by(2000, i => World(plan, random.stream(1, i)).state)
+  for axis in 0..3 {
+    positions = starts.map(start => (start.position - planned.position).component(axis))
+    velocities = starts.map(start => (start.velocity - planned.velocity).component(axis))
+    expect root_mean_square(positions).is_near(200.0, 10.0)
+    expect root_mean_square(velocities).is_near(0.2, 0.01)
+  }
+}
