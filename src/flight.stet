@@ -100,6 +100,10 @@ pub fn fly_briefed(plan: Mission, briefing: Briefing, seed: Int, trial: Int) -> 
     }
   }
 
+  // It's judged on the ground that's really under it, whatever the pilot believes.
+  claim last World.new returned made
+    and result.ending.hazard == made.terrain.hazard_at(result.ending.truth.state.position)
+
   // In every tick, the engine is held to the throttle range of this mission's lander.
   claim every World.advance returned thrust {
     if thrust is some(thrust_n) {
@@ -112,8 +116,6 @@ pub fn fly_briefed(plan: Mission, briefing: Briefing, seed: Int, trial: Int) -> 
   var is_on_ground = now.state.altitude_m() <= 0.0  // An error can put the start below the ground.
   tick_limit = (plan.phases.sum(phase => phase.seconds) + overrun_s) * moon.ticks_per_second
   for tick in 0..tick_limit {
-    // The proof finds this by itself, but slowly.
-    invariant world.terrain.is_from(plan)
     invariant isolated_pilot(briefing, World.measure.calls) is some(alone)
       and (is_on_ground or identical(alone, pilot))
       and pilot.leg == alone.leg

@@ -126,3 +126,48 @@ test "with only its accelerometer, the pilot never finds out that it started off
   expect (off_course[799].truth.state.position - on_course[799].truth.state.position).length()
     > 50.0
 }
+
+// It starts at rest, at this height above the site.
+fn dropped_from(altitude_m: mission.Positive) -> Mission {
+  var plan = samples.perfect()
+  plan.start = Gate { altitude_m }
+  plan.phases = [Phase { name: "hover", seconds: 600, to: plan.start }]
+  plan.lander.reserve_kg = 0.0
+  plan
+}
+
+type Height = Int where 6 <= it <= 200
+
+test "the touchdown is the instant of contact, and not the tick before or after" (height: Height) {
+  // This engine takes 0.1 m/s² off the fall, and burns 1 kg in about 1,000 s.
+  var plan = dropped_from(mission.Positive(F64(height)))
+  plan.lander.specific_impulse_s = 10_000.0
+  plan.lander.dry_kg = 900.0
+  plan.lander.fuel_kg = 100.0
+  plan.lander.throttle = mission.Throttle { min_n: 100.0, max_n: 100.0 }
+  end = fly(plan, 1, 1).ending.truth
+  seconds = (2.0 * F64(height) / 1.524).sqrt()
+  expect end.seconds.is_near(seconds, 0.005) and end.state.altitude_m().abs() < 1e-9
+  expect end.state.sink_m_s().is_near(1.524 * seconds, 0.01)
+  expect end.fuel_kg.is_near(100.0 - end.seconds * 100.0 / 98_066.5, 1e-9)
+}
+
+test "a lander is on the hazard that's truly under it, and not the one that it believes it's on" {
+  var plan = samples.with_crater(dropped_from(50.0), 0, 0.0)
+  plan.phases[0].seconds = 4
+  plan.errors.terrain_camera_m.bias = 20.0
+  plan.errors.start_position_m = 5.0
+  endings = List.filled_by(20, trial => fly(plan, 1, trial).ending)
+  expect endings.all(it => (it.hazard is not none) == (it.truth.state.position.length() <= 20.0))
+  expect 3 < endings.count(it => it.hazard is none) < 17
+}
+
+test "a lander that strays 2,000 km to one side is given up there" {
+  var plan = dropped_from(1e6)
+  plan.lander.fuel_kg = 0.1
+  plan.errors.start_velocity_m_s = 1500.0
+  endings = List.filled_by(40, trial => fly(plan, 1, trial).ending)
+  strayed = endings.filter(it => not it.is_on_ground and it.truth.seconds < 7800.0)
+  expect not strayed.is_empty()
+  expect strayed.all(it => 2e6 < it.truth.state.position.y.abs() < 2.002e6)
+}

@@ -56,3 +56,10 @@ test "a slanting, powered arc matches Newton's law in fixed axes" {
   expect (end.0 - position).length() < 0.05
   expect (end.1 - velocity).length() < 0.001
 }
+
+test "a short offset is as long as the straight line, however far it is from the track" {
+  from = vec3(3000.0, each(0.0, 5e5, -5e5), 0.0)
+  to = from + each(vec3(30.0, 0.0, 0.0), vec3(-20.0, 25.0, 0.0))
+  ends = [from, to].map(position => in_fixed_axes(State { position, velocity: Vec3.zero() }).0)
+  expect ground_offset(from, to).length().is_near((ends[1] - ends[0]).length(), 0.001)
+}

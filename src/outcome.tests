@@ -58,3 +58,9 @@ test "verdicts are ordered from the best to the worst" {
     for j, other in ordered { expect one.is_worse_than(other) == (i > j) }
   }
 }
+
+test "a flight that never lands is worse than any crash" {
+  lost = Verdict { outcome: :never_landed, site: 0, touchdown: none, margin_kg: 500.0 }
+  crash = at_bela(sink: 2000.0, fuel_kg: each(0.0, 40.0))
+  expect lost.is_worse_than(crash) and not crash.is_worse_than(lost)
+}

@@ -62,5 +62,9 @@ pub fn Terrain.sites_with_visible_hazards(self, position: Vector) -> List<Int> {
 
 // Returns the name of a hazard that's under this position, whether or not it was seen.
 pub fn Terrain.hazard_at(self, position: Vector) -> Text? {
+  claim (result is not none) == any placed in @hazards {
+    moon.ground_offset(placed.center, position).length() <= placed.hazard.radius_m
+  }
+
   @hazards.first_where(placed => placed.distance_m(position) <= placed.hazard.radius_m)?.hazard.name
 }
