@@ -22,6 +22,17 @@ const longest_delay_s = 3600
 
 // Returns the fuel that's left at the end of the leg, or none if it can't be flown.
 fn fuel_at_gate_kg(briefing: Briefing, now: Situation, leg: Leg) -> F64? {
+  claim if result is not none {
+    leg.seconds_left() >= 4.0
+      and Path(now.estimate, briefing.gate(leg), leg.seconds_left()).lowest_altitude_m()
+        >= briefing.diversion_floor_m
+      and forecast.path_cost(
+        briefing.lander,
+        Path(now.estimate, briefing.gate(leg), leg.seconds_left()),
+        now.gauge_kg,
+      ).is_within_throttle
+  }
+
   if leg.seconds_left() < guidance.shortest_s { return none }
   path = Path(now.estimate, briefing.gate(leg), leg.seconds_left())
   if not (path.lowest_altitude_m() >= briefing.diversion_floor_m) { return none }
@@ -37,6 +48,10 @@ fn fuel_at_gate_kg(briefing: Briefing, now: Situation, leg: Leg) -> F64? {
 
 // Delays the leg by more and more, until it can be flown and more delay would only cost fuel.
 fn cheapest_timing(briefing: Briefing, now: Situation, on_time: Leg) -> Leg? {
+  claim if result is some(leg) {
+    leg.site == on_time.site and fuel_at_gate_kg(briefing, now, leg) is not none
+  }
+
   var best: (Leg, F64)? = none, delay_s = 0
   while delay_s <= longest_delay_s {
     leg = Leg { ..on_time, ticks_left: on_time.ticks_left + delay_s * moon.ticks_per_second }
@@ -80,6 +95,11 @@ pub fn assess(briefing: Briefing, now: Situation, sites: [Int]) -> Answer {
   claim if result is :accepted(route) {
     fuel_at_touchdown_kg(briefing, now.estimate, now.gauge_kg, route.leg) == route.fuel_left_kg
       and route.fuel_left_kg >= briefing.lander.reserve_kg
+  }
+
+  // It only goes where it was asked to, and never by a leg that can't be flown.
+  claim if result is :accepted(route) {
+    sites.has(route.leg.site) and fuel_at_gate_kg(briefing, now, route.leg) is not none
   }
 
   claim if result is :too_costly(route) { not (route.fuel_left_kg >= briefing.lander.reserve_kg) }

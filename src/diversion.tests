@@ -70,3 +70,14 @@ test "no diversion is accepted without the fuel to hold the lander up for that l
     expect now.gauge_kg - 25.0 >= seconds * 785.0 * 1.6 / (310.0 * 9.80665)
   }
 }
+
+test "a distant site may be reached up to an hour late, and no later" {
+  var plan = samples.perfect()
+  plan.lander.specific_impulse_s = 10_000.0
+  plan.lander.throttle.max_n = 1420.0  // It weighs 1,401 N, so it has little to push sideways with.
+  plan.sites[disha].downrange_m = 2e5
+  now = at_second(980)
+  expect 1800.0 < accepted_route(plan, now, [disha]).leg.seconds_left() <= 3600.0 + 14.0 + 55.0
+  plan.sites[disha].downrange_m = 1e6
+  expect assess(Briefing(plan), now, [disha]) == :no_path
+}

@@ -27,6 +27,18 @@ pub type Pilot {
   ticks: Int = 0,
   ruled_out: List<Int> = [],  // the sites at which a hazard has been seen
 }
+  // No method changes the target unless the gauge is predicted to leave the reserve intact. Nor
+  // does any go to a site at which a hazard has been seen, or forget one.
+  claim every method {
+    identical(@briefing, old @briefing)
+      and (every site in old @ruled_out { @ruled_out.has(site) })
+      and if @leg.site != old @leg.site {
+        not @ruled_out.has(@leg.site)
+          and forecast.fuel_at_touchdown_kg(@briefing, @navigator.estimate, @fuel_kg, @leg)
+            is some(kg)
+          and kg >= @briefing.lander.reserve_kg
+      }
+  }
 
 pub fn Pilot.new(take briefing: Briefing) -> Pilot {
   Pilot {

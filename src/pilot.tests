@@ -1,9 +1,11 @@
 // These tests fly the pilot over hazards. The example's sites are Asha, Bela, Charu and Disha.
+import random
 import ./diversion { Route }
 import ./flight { Flight }
 import ./mission { Amount, Mission }
 import ./outcome
 import ./samples { with_crater }
+import ./world { World }
 
 fn accepted_routes(flown: Flight) -> List<Route> {
   flown.log.filter_map(entry => if entry.happening is :asked_to_divert(:accepted(route)) {
@@ -97,4 +99,25 @@ test "no diversion is accepted that would leave the lander too light to come dow
   flown = flight.fly(plan, 1, 1)
   expect flown.log.last()?.happening == :asked_to_divert(:no_path)
   expect flown.ending.site == 0 and flown.ending.truth.state.sink_m_s() < 2.0
+}
+
+// A pilot that has flown this long with no errors or hazards.
+fn flown_for(plan: Mission, seconds: Int) -> (Pilot, World) {
+  var world = World(plan, random.new(1)), pilot = Pilot(Briefing(plan))
+  for _ in 0..seconds * 4 { fly_tick(edit pilot, edit world, [], 0.0) }
+  (pilot, world)
+}
+
+fn fly_tick(edit pilot: Pilot, edit world: World, unsafe_sites: [Int], gauge_error_kg: F64) {
+  _ = world.advance(pilot.steer())
+  readings = world.measure()
+  pilot.observe(Readings { ..readings, unsafe_sites, fuel_kg: readings.fuel_kg + gauge_error_kg })
+}
+
+test "a pilot that was refused keeps asking, even once the hazard is out of sight" {
+  var (pilot, world) = flown_for(samples.perfect(), 980)
+  for _ in 0..4 { fly_tick(edit pilot, edit world, [0], -30.0) }
+  expect pilot.leg.site == 0 and pilot.log[1].happening is :asked_to_divert(:too_costly(_))
+  for _ in 0..4 { fly_tick(edit pilot, edit world, [], 0.0) }
+  expect pilot.leg.site == 1
 }

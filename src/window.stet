@@ -13,6 +13,15 @@ pub data LastChance {
 // Returns none if the site was never affordable. A site can become affordable again, as when a new
 // phase gives the lander more time, so this looks at every second from the end backward.
 pub fn last_chance(briefing: Briefing, flown: Flight, site: Int) -> LastChance? {
+  // A last chance is a moment of this flight at which the diversion would have been accepted.
+  claim if result is some(chance) {
+    any sample in flown.samples {
+      diversion.assess(briefing, sample.on_board, [site]) is :accepted(_)
+        and identical(chance.altitude_m, sample.truth.state.position.z)
+        and identical(chance.seconds_before_end, flown.ending.truth.seconds - sample.truth.seconds)
+    }
+  }
+
   var is_ended_by_fuel = false
   for sample in reverse flown.samples {
     // No search is needed once the reserve is being spent, which may be for hours of a failed

@@ -41,3 +41,27 @@ test "a trial's last chances don't depend on whether it diverted" {
   expect diverted.last_chances
     == [chance_at(clear, 1, 2), chance_at(clear, 2, 2), chance_at(clear, 3, 2)]
 }
+
+type Reserve = Int where 0 <= it <= 60
+
+// The search skips the seconds in which the gauge is below the reserve, and this one skips none.
+test "the last chance is the last second at which asking would have worked" (reserve_kg: Reserve) {
+  var plan = samples.perfect()
+  plan.lander.reserve_kg = Amount(F64(reserve_kg))
+  var flown = flight.fly(plan, 1, 1)
+  flown.samples = flown.samples.split_off(1000)
+  briefing = Briefing(plan)
+  latest =
+    flown.samples.last_where(it => diversion.assess(briefing, it.on_board, [1]) is :accepted(_))
+  expect last_chance(briefing, flown, 1)?.altitude_m == latest?.truth.state.position.z
+}
+
+test "a site next door is affordable with the gauge only just above the reserve" {
+  var plan = samples.perfect()
+  plan.sites[1].downrange_m = 1.0
+  plan.sites[1].crossrange_m = 0.0
+  plan.diversion_floor_m = 0.0
+  plan.phases[5].to.altitude_m = 1.0
+  plan.lander.reserve_kg = Amount(flight.fly(plan, 1, 1).ending.truth.fuel_kg - 0.2)
+  expect chance_at(plan, 1) is some(chance) and chance.seconds_before_end < 6.0
+}
