@@ -51,6 +51,10 @@ fn high_end(values: [F64], places: Int) -> Text {
 
 fn Study.verdict(self, plan: Mission, number: Int) -> Verdict {
   claim before flight.fly_briefed(_, briefing, _, _) { identical(briefing, @briefing) }
+  claim identical(
+    result,
+    outcome.judge(plan, flight.fly_briefed(plan, @briefing, @seed, number).ending),
+  )
 
   outcome.judge(plan, flight.fly_briefed(plan, @briefing, @seed, number).ending)
 }
@@ -81,7 +85,7 @@ fn Study.row(self, label: Str, plan: Mission) -> List<Text> {
   ]
 }
 
-pub fn budget(plan: Mission, seed: Int, count: TrialNumber) -> Text {
+pub fn budget(plan: Mission, seed: Int, count: TrialNumber) -> Text uses nothing {
   // Whichever errors a row has, its pilots are briefed from the mission alone.
   claim before Study.row(study, _, _) { identical(study.briefing, Briefing(plan)) }
   claim never uses flight.fly_briefed except [Study.row, flight.fly]

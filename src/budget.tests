@@ -34,3 +34,16 @@ test "the last row is the run's own trials" {
   expect last[3] == cells(run, "miss, m")[2] and last[4] == cells(run, "sink, m/s")[2]
   expect last[5].to_int().map(count => "{10 - count}") == cells(run, "landed safely")[0]
 }
+
+test "every kind of failure is counted as not safe" {
+  plan = samples.risky()
+  safe = cells(report.run(plan, 1, 40), "landed safely")[0]
+  expect cells(budget(plan, 1, 40), "all errors")[5].to_int().map(count => "{40 - count}") == safe
+}
+
+test "trials that never land stay in a row" {
+  var plan = samples.perfect()
+  plan.lander.reserve_kg = 0.0
+  plan.lander.fuel_kg = 0.1
+  expect cells(budget(plan, 1, 2), "all errors")[3..] == ["-", "-", "2"]
+}

@@ -39,6 +39,9 @@ fn last_chances(plan: Mission, approach: Flight) -> List<LastChance?> {
 pub fn fly_trial(plan: Mission, seed: Int, number: Int) -> Trial {
   claim result.number == number
 
+  // What's counted is the flight that this mission, seed and number give, as in a replay.
+  claim identical(result.verdict, outcome.judge(plan, flight.fly(plan, seed, number).ending))
+
   flown = flight.fly(plan, seed, number)
   has_diverted = flown.log.any(entry => entry.happening is :asked_to_divert(:accepted(_)))
 
@@ -63,6 +66,7 @@ pub fn fly_trials(plan: Mission, seed: Int, count: TrialNumber) -> List<Trial> {
   // No trial is dropped or repeated, however it ends.
   claim result.size == count
   claim every i, trial in result { trial.number == i + 1 }
+  claim every i, trial in result { identical(trial, fly_trial(plan, seed, i + 1)) }
 
   parallel.filled_by(count, i => fly_trial(plan, seed, i + 1))
 }

@@ -102,7 +102,10 @@ pub fn timeline(plan: Mission, flown: Flight, spacing: Seconds?) -> Text {
   columns(rows, [9])
 }
 
-pub fn replay(plan: Mission, seed: Int, trial: Int, spacing: Seconds?) -> Text {
+pub fn replay(plan: Mission, seed: Int, trial: Int, spacing: Seconds?) -> Text uses nothing {
+  claim timeline returned _
+  claim before timeline(_, shown, _) { identical(shown, flight.fly(plan, seed, trial)) }
+
   flown = flight.fly(plan, seed, trial)
   verdict = outcome.judge(plan, flown.ending)
   site = plan.sites[verdict.site].name

@@ -81,7 +81,21 @@ fn fuel_section(plan: Mission, trials: [Trial], ideal: Trial) -> Text {
     + columns(rows, [0])
 }
 
-pub fn run(plan: Mission, seed: Int, count: TrialNumber) -> Text {
+pub fn run(plan: Mission, seed: Int, count: TrialNumber) -> Text uses nothing {
+  // The outcomes are counted over all the trials that were asked for.
+  claim campaign.tally returned _
+  claim before campaign.tally(counted) {
+    identical(counted, campaign.fly_trials(plan, seed, count))
+  }
+
+  // The replay is of the worst of those same trials.
+  claim replay.replay returned _
+  claim before replay.replay(replayed, replayed_seed, number, _) {
+    identical(replayed, plan)
+      and replayed_seed == seed
+      and number == campaign.find_worst(campaign.fly_trials(plan, seed, count)) + 1
+  }
+
   trials = campaign.fly_trials(plan, seed, count)
   ideal = campaign.fly_trial(plan.ideal(), seed, 1)
   worst = trials[campaign.find_worst(trials)]

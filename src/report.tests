@@ -27,6 +27,22 @@ test "the report ends with the replay of the fastest crash" {
   expect run(risky(), 1, 40).ends_with(replay.replay(risky(), 1, fastest + 1, none))
 }
 
+test "the replay is of the run's own seed" {
+  seed = each(-7, 7)
+  worst = campaign.find_worst(campaign.fly_trials(risky(), seed, 5)) + 1
+  flown = flight.fly(risky(), seed, worst)
+  expect run(risky(), seed, 5).ends_with(replay.timeline(risky(), flown, none))
+}
+
+test "a trial that's refused hasn't diverted, and is stuck even if it misses the hazard" {
+  var plan = samples.with_crater(samples.perfect(), 0, 40.0)
+  plan.lander.reserve_kg = 40.0
+  plan.sites[0].hazards[0].downrange_m = 25.0
+  report = run(plan, 1, 2)
+  expect cells(report, "diverted at least once") == ["0", "0"]
+  expect cells(report, "saw a hazard, and couldn't leave") == ["2", "2"]
+}
+
 test "a run in which nothing lands still has its report" {
   var plan = samples.perfect()
   plan.lander.reserve_kg = 0.0
