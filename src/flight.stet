@@ -104,6 +104,9 @@ pub fn fly_briefed(plan: Mission, briefing: Briefing, seed: Int, trial: Int) -> 
   claim last World.new returned made
     and result.ending.hazard == made.terrain.hazard_at(result.ending.truth.state.position)
 
+  // The engine fires once for each reading, so no push goes uncounted.
+  claim before World.advance(_, _) { World.advance.calls.size == World.measure.calls.size }
+
   // In every tick, the engine is held to the throttle range of this mission's lander.
   claim every World.advance returned thrust {
     if thrust is some(thrust_n) {

@@ -46,6 +46,14 @@ test "a lander that's too light to hover still gets down, if the ground is near 
   expect after_final_descent_kg(briefing, Descent { ..low, altitude_m: 30.0 }) is none
 }
 
+test "a long descent stalls if the lander becomes too light on the way down" {
+  var plan = samples.perfect()
+  plan.lander.throttle.min_n = 1360.0  // That's its weight once it has burned 7.5 of its 60 kg.
+  top = Descent { altitude_m: 10.0, sink_m_s: 1.0, fuel_kg: 60.0 }
+  expect after_final_descent_kg(Briefing(plan), top) is not none
+  expect after_final_descent_kg(Briefing(plan), Descent { ..top, altitude_m: 100.0 }) is none
+}
+
 // An invented mission's diversion, as it was predicted and as it was then flown with no errors.
 data Comparison {
   burned_kg: F64,
