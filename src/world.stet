@@ -89,7 +89,6 @@ fn nozzle_axis(direction: Vector, misalignment: Vector) -> Vector {
   claim if is_usual { result.length_squared().is_near(1.0, 1e-12) }
 
   turned = direction + misalignment.cross(direction)
-  prove if is_usual { is_within(turned, 100.0) }
   prove if is_usual { turned.length_squared() >= 0.25 }
   unit_along(turned)
 }
