@@ -68,6 +68,7 @@ fn after_reading(take pilot: Pilot, readings: Readings) -> Pilot? {
 pub fn fly(plan: Mission, seed: Int, trial: Int) -> Flight {
   // The briefing comes from the mission alone, so it has nothing of this trial's truth in it.
   claim before fly_briefed(_, briefing, _, _) { identical(briefing, Briefing(plan)) }
+  claim identical(result, fly_briefed(plan, Briefing(plan), seed, trial))
 
   fly_briefed(plan, Briefing(plan), seed, trial)
 }

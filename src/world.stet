@@ -107,6 +107,9 @@ pub fn World.advance(edit self, command: Command) -> F64? {
   claim if result is some(thrust_n) { @engine.throttle.min_n <= thrust_n <= @engine.throttle.max_n }
   claim (result is none) == (old @engine.fuel_kg == 0.0)
   claim @engine.throttle == old @engine.throttle
+  claim @engine.fuel_kg <= old @engine.fuel_kg
+  claim identical(@engine.dry_kg, old @engine.dry_kg)
+  claim identical(@engine.exhaust_m_s, old @engine.exhaust_m_s)
 
   // That thrust is paid for, and it's all that moves the lander, besides gravity.
   claim if result is some(thrust_n) {
