@@ -171,3 +171,13 @@ test "a lander that strays 2,000 km to one side is given up there" {
   expect not strayed.is_empty()
   expect strayed.all(it => 2e6 < it.truth.state.position.y.abs() < 2.002e6)
 }
+
+test "a lander with a perfect accelerometer still listens to its altimeter" {
+  var plan = samples.perfect()
+  plan.errors.start_position_m = 200.0
+  plan.errors.start_velocity_m_s = 1.0
+  plan.errors.altimeter_m = mission.Sensor { noise: 1.0 }
+  plan.errors.velocimeter_m_s.noise = 0.1
+  plan.errors.terrain_camera_m.noise = 10.0
+  expect fly(plan, 1, each(1..=10)).ending.truth.state.sink_m_s().is_near(1.0, 0.1)
+}
