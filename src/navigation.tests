@@ -1,4 +1,5 @@
 import random
+import ./flight
 import ./mission { Gate, Mission }
 import ./samples
 import ./signals { Command }
@@ -65,4 +66,75 @@ test "the velocimeter alone corrects the velocity on every axis" (seed: u16) {
   plan.errors.altimeter_m.below_m = 0.0
   plan.errors.terrain_camera_m.below_m = 0.0
   expect error_after_hover(plan, seed).velocity.length() < 1e-4
+}
+
+// How large an error is, beside a usual one.
+table Level | scale: F64 {
+  left_out  | 0.0
+  small     | 0.2
+  usual     | 1.0
+  large     | 5.0
+}
+
+type Range = everywhere | low | nowhere
+
+fn Range.below_m(self, low_m: mission.Amount) -> mission.Amount {
+  match self {
+    :everywhere => 1e7
+    :low => low_m
+    :nowhere => 0.0
+  }
+}
+
+// A choice of errors. The altimeter and the terrain camera have no bias, so they can tell the
+// truth.
+data Mix {
+  start_position: Level,
+  start_velocity: Level,
+  accelerometer_bias: Level,
+  accelerometer_noise: Level,
+  velocimeter_noise: Level,
+  altimeter: Range,
+  velocimeter: Range,
+  terrain_camera: Range,
+}
+
+fn Mix.errors(self) -> Errors {
+  Errors {
+    start_position_m: mission.Spread(200.0 * @start_position.scale),
+    start_velocity_m_s: mission.Spread(0.5 * @start_velocity.scale),
+    accelerometer_m_s2: mission.Accelerometer {
+      bias: mission.SmallSpread(0.004 * @accelerometer_bias.scale),
+      noise: mission.SmallSpread(0.02 * @accelerometer_noise.scale),
+    },
+    altimeter_m: Sensor { noise: 1.0, below_m: @altimeter.below_m(20_000.0) },
+    velocimeter_m_s: Sensor {
+      noise: mission.Spread(0.1 * @velocimeter_noise.scale),
+      below_m: @velocimeter.below_m(4000.0),
+    },
+    terrain_camera_m: Sensor { noise: 10.0, below_m: @terrain_camera.below_m(7500.0) },
+  }
+}
+
+// Once a sensor has been heard for a minute, the estimate is no further out than a bad reading.
+fn expect_sensors_heeded(mix: Mix, trial: Int) {
+  errors = mix.errors()
+  var altimeter_s = 0, camera_s = 0
+  for sample in flight.fly(Mission { ..samples.perfect(), errors }, 1, trial).samples {
+    truth = sample.truth.state.position
+    error = sample.on_board.estimate.position - truth
+    altimeter_s = if truth.z < errors.altimeter_m.below_m { altimeter_s + 1 } else { 0 }
+    camera_s = if truth.z < errors.terrain_camera_m.below_m { camera_s + 1 } else { 0 }
+    if altimeter_s > 60 { expect error.z.abs() < 3.0 * errors.altimeter_m.noise }
+    if camera_s > 60 {
+      expect error.xy().max_abs_component() < 3.0 * errors.terrain_camera_m.noise
+    }
+  }
+}
+
+test "from orbit to the ground, no mix of errors makes the filter ignore a sensor" (
+  mix: Mix,
+  trial: u16,
+) {
+  expect_sensors_heeded(mix, trial)
 }
