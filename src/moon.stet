@@ -8,7 +8,7 @@ import vectors { Vec2, Vec3, vec2, vec3 }
 pub type Vector = Vec3<F64>
 
 pub const radius_m = 1_737_400.0
-const gravitational_parameter = 4.9028e12  // m³/s²
+pub const gravitational_parameter = 4.9028e12  // m³/s²
 
 // The flight is integrated, measured and replanned once in each tick.
 pub const ticks_per_second = 4

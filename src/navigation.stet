@@ -17,12 +17,22 @@ type Doubt { position: F64, shared: F64, velocity: F64 }
 // How much the variances of the position and the velocity grow by themselves in a tick.
 data Drift { position: F64, velocity: F64 }
 
+// Adds what steady errors in the speed and in the push come to in a tick.
+fn Drift.with_biases(self, speed_variance: F64, push_variance: F64) -> Drift {
+  Drift {
+    position: @position + speed_variance * bias_memory_s * tick_s,
+    velocity: @velocity + push_variance * bias_memory_s * tick_s,
+  }
+}
+
 // What to add to the position and the velocity on one axis.
 data Correction { position: F64, velocity: F64 }
 
 fn Doubt.grow(edit self, drift: Drift) {
-  @position += (2.0 * @shared + @velocity * tick_s) * tick_s + drift.position
-  @shared += @velocity * tick_s
+  // A wrong push moves the position too, as if it had all come in the middle of the tick.
+  @position += (2.0 * @shared + (@velocity + drift.velocity / 4.0) * tick_s) * tick_s
+    + drift.position
+  @shared += (@velocity + drift.velocity / 2.0) * tick_s
   @velocity += drift.velocity
 }
 
@@ -49,7 +59,7 @@ fn variance(sensor: Sensor) -> F64 { sensor.noise.powi(2) + sensor.bias.powi(2) 
 pub type Navigator {
   pub readonly estimate: State,
   doubts: [Doubt; 3],
-  drift: Drift,
+  sensor_drift: Drift,
   errors: Errors,  // These are the spreads on the data sheets, and not this trial's errors.
 }
 
@@ -61,20 +71,41 @@ pub fn Navigator.new(planned_start: State, errors: Errors) -> Navigator {
   }
 
   accelerometer = errors.accelerometer_m_s2
-  drift = Drift {
-    position: errors.velocimeter_m_s.bias.powi(2) * bias_memory_s * tick_s + least_variance,
-    velocity: (accelerometer.noise.powi(2) * tick_s + accelerometer.bias.powi(2) * bias_memory_s)
-        * tick_s
-      + least_variance,
+  from_noise = Drift {
+    position: least_variance,
+    velocity: (accelerometer.noise * tick_s).powi(2) + least_variance,
   }
 
-  Navigator { estimate: planned_start, doubts: [doubt; 3], drift, errors }
+  sensor_drift =
+    from_noise.with_biases(errors.velocimeter_m_s.bias.powi(2), accelerometer.bias.powi(2))
+  Navigator { estimate: planned_start, doubts: [doubt; 3], sensor_drift, errors }
+}
+
+// Over curved ground, an error in the estimate breeds others, even if the accelerometer is perfect.
+// A wrong altitude gives the wrong speed over the ground, a wrong speed gives the wrong lift from
+// the curve, and a wrong crossrange bends the track. Each axis counts its share as one more bias.
+fn Navigator.drifts(self) -> [Drift; 3] {
+  r = moon.radius_m + @estimate.altitude_m()
+  turn_rate = @estimate.ground_speed_m_s() / r
+  gravity_slope = 2.0 * moon.gravitational_parameter / r.powi(3)
+  [downrange, crossrange, up] = @doubts
+  ground = @sensor_drift.with_biases(
+    speed_variance: turn_rate.powi(2) * up.position,
+    push_variance: turn_rate.powi(2) * up.velocity + turn_rate.powi(4) * crossrange.position,
+  )
+  vertical = @sensor_drift.with_biases(
+    speed_variance: 0.0,
+    push_variance: (2.0 * turn_rate).powi(2) * (downrange.velocity + crossrange.velocity)
+      + gravity_slope.powi(2) * up.position,
+  )
+
+  [ground, ground, vertical]
 }
 
 // Carries the estimate through the tick that has just ended, and corrects it.
 pub fn Navigator.update(edit self, readings: Readings) {
   @estimate = @estimate.after_tick(readings.push)
-  for edit doubt in @doubts { doubt.grow(@drift) }
+  for axis, drift in @drifts() { @doubts[axis].grow(drift) }
   if readings.altitude_m is some(altitude_m) { @fix_position(2, altitude_m, @errors.altimeter_m) }
   if readings.ground_position is some(position) {
     @fix_position(0, position.x, @errors.terrain_camera_m)

@@ -138,3 +138,18 @@ test "from orbit to the ground, no mix of errors makes the filter ignore a senso
 ) {
   expect_sensors_heeded(mix, trial)
 }
+
+test "a start that's far to one side is put right, though its velocity was known exactly" {
+  mix = Mix {
+    start_position: :large,
+    start_velocity: :left_out,
+    accelerometer_bias: :left_out,
+    accelerometer_noise: :left_out,
+    velocimeter_noise: :usual,
+    altimeter: :everywhere,
+    velocimeter: :nowhere,
+    terrain_camera: :low,
+  }
+
+  expect_sensors_heeded(mix, each(1..=5))
+}
