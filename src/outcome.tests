@@ -64,3 +64,16 @@ test "a flight that never lands is worse than any crash" {
   crash = at_bela(sink: 2000.0, fuel_kg: each(0.0, 40.0))
   expect lost.is_worse_than(crash) and not crash.is_worse_than(lost)
 }
+
+test "a trial that starts below the ground isn't a safe landing" {
+  // Only the example's last two phases, with its 200 m of error in the start.
+  var plan = samples.example().without_hazards()
+  plan.start = plan.phases[3].to
+  plan.phases = plan.phases[4..]
+  plan.lander.fuel_kg = 90.0
+  plan.sites[0].radius_m = 500.0
+  endings = List.filled_by(20, trial => flight.fly(plan, 1, trial).ending)
+  buried = endings.filter(ending => ending.truth.state.altitude_m() < -1.0)
+  expect not buried.is_empty()
+  for ending in buried { expect judge(plan, ending).outcome != :safe }
+}
