@@ -101,6 +101,10 @@ pub fn fly_briefed(plan: Mission, briefing: Briefing, seed: Int, trial: Int) -> 
     }
   }
 
+  // Only a lander that was in the air can touch down.
+  claim last World.new returned made
+    and if result.ending.is_on_ground { made.state.position.z > 0.0 }
+
   // It's judged on the ground that's really under it, whatever the pilot believes.
   claim last World.new returned made
     and result.ending.hazard == made.terrain.hazard_at(result.ending.truth.state.position)
