@@ -23,7 +23,8 @@
 - A diversion's own leg has to be predicted to stay within the throttle range. The phases after it are taken as planned.
 - A diversion is refused, as having no path, if the lander wouldn't then come down. That's when its lowest throttle exceeds its weight and slows it below 0.2 m/s in the final descent, or that descent is still unsteady after ten minutes.
 - The site that leaves the most fuel is chosen, and the first listed wins a tie.
-- The first of these that applies is the outcome: never reached the ground, crashed (out of fuel, or under power), on a hazard, outside the site, used the reserve, safe. A value that's exactly at its limit passes.
+- The first of these that applies is the outcome: never reached the ground, crashed (out of fuel, or under power), started below the ground, on a hazard, outside the site, used the reserve, safe. A value that's exactly at its limit passes.
+- A trial whose start error puts it below the ground isn't flown. It stays in the totals as a failure, and has no touchdown.
 - A flight is given up two hours after its phases were due to end, or once it's 2,000 km to one side of the track.
 - The worst trial is the one whose outcome comes first in that order. Then it's the fastest crash, the widest miss of a site, or else the least fuel, and then the lowest number.
 - A trial's errors depend on the seed and its number, and not on the number of trials, the hazards or the size of the other errors.

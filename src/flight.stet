@@ -38,11 +38,14 @@ pub data Sample {
   direction: Vector,
 }
 
+// An error can put the start below the ground, and then there's no flight.
+pub type Finish = touched_down | given_up | started_underground
+
 pub data Ending {
   truth: Truth,
-  is_on_ground: Bool,  // false if the flight was given up
-  site: Int,           // the last one that the lander was aiming for
-  hazard: Text?,       // the name of the hazard that it ended on or over
+  finish: Finish,
+  site: Int,      // the last one that the lander was aiming for
+  hazard: Text?,  // the name of the hazard that it ended on or over
 }
 
 pub data Flight { samples: List<Sample>, log: List<Entry>, ending: Ending }
@@ -101,9 +104,9 @@ pub fn fly_briefed(plan: Mission, briefing: Briefing, seed: Int, trial: Int) -> 
     }
   }
 
-  // Only a lander that was in the air can touch down.
+  // Only a lander that was in the air can touch down, and every such lander is flown.
   claim last World.new returned made
-    and if result.ending.is_on_ground { made.state.position.z > 0.0 }
+    and (result.ending.finish != :started_underground) == (made.state.position.z > 0.0)
 
   // It's judged on the ground that's really under it, whatever the pilot believes.
   claim last World.new returned made
@@ -121,7 +124,8 @@ pub fn fly_briefed(plan: Mission, briefing: Briefing, seed: Int, trial: Int) -> 
 
   var world = World(plan, random.stream(seed, trial)), pilot = Pilot(briefing)
   var samples = List<Sample>(), now = truth_of(world, 0)
-  var is_on_ground = now.state.altitude_m() <= 0.0  // An error can put the start below the ground.
+  starts_in_air = now.state.altitude_m() > 0.0
+  var is_on_ground = not starts_in_air
   tick_limit = (plan.phases.sum(phase => phase.seconds) + overrun_s) * moon.ticks_per_second
   for tick in 0..tick_limit {
     invariant isolated_pilot(briefing, World.measure.calls) is some(alone)
@@ -147,10 +151,18 @@ pub fn fly_briefed(plan: Mission, briefing: Briefing, seed: Int, trial: Int) -> 
     if not is_on_ground { pilot.observe(world.measure()) }
   }
 
+  finish: Finish = if not starts_in_air {
+    :started_underground
+  } else if is_on_ground {
+    :touched_down
+  } else {
+    :given_up
+  }
+
   hazard = world.terrain.hazard_at(now.state.position)
   Flight {
     samples,
     log: pilot.log,
-    ending: Ending { truth: now, is_on_ground, site: pilot.leg.site, hazard },
+    ending: Ending { truth: now, finish, site: pilot.leg.site, hazard },
   }
 }

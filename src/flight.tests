@@ -14,7 +14,7 @@ test "with no errors, the lander passes each gate on time and settles on the sit
   }
 
   end = flown.ending.truth
-  expect flown.ending.is_on_ground and end.state.position.length() < 0.001
+  expect flown.ending.finish == :touched_down and end.state.position.length() < 0.001
   expect end.state.sink_m_s().is_near(1.0, 0.001) and end.seconds.is_near(1049.0 + 10.0, 0.01)
 }
 
@@ -77,7 +77,7 @@ test "a lander that runs dry falls to the ground" {
   var plan = samples.perfect()
   plan.lander.fuel_kg = 600.0
   ending = fly(plan, 1, 1).ending
-  expect ending.is_on_ground and ending.truth.fuel_kg == 0.0
+  expect ending.finish == :touched_down and ending.truth.fuel_kg == 0.0
   expect ending.truth.state.sink_m_s() > 50.0
 }
 
@@ -86,14 +86,16 @@ test "a lander that's left in orbit is given up" {
   plan.lander.reserve_kg = 0.0
   plan.lander.fuel_kg = 0.1
   ending = fly(plan, 1, 1).ending
-  expect not ending.is_on_ground and ending.truth.seconds == 1049.0 + 7200.0
+  expect ending.finish == :given_up and ending.truth.seconds == 1049.0 + 7200.0
 }
 
-test "a lander that starts below the ground has already hit it" {
+test "a lander that starts below the ground isn't flown" {
   var plan = samples.example()
   plan.start.altitude_m = 1.0
   flights = List.filled_by(10, trial => fly(plan, 1, trial))
-  expect flights.any(flown => flown.samples.is_empty() and flown.ending.is_on_ground)
+  expect flights.any(
+    flown => flown.samples.is_empty() and flown.ending.finish == :started_underground
+  )
 }
 
 test "a seed and a trial's number repeat a flight exactly" {
@@ -167,7 +169,7 @@ test "a lander that strays 2,000 km to one side is given up there" {
   plan.lander.fuel_kg = 0.1
   plan.errors.start_velocity_m_s = 1500.0
   endings = List.filled_by(40, trial => fly(plan, 1, trial).ending)
-  strayed = endings.filter(it => not it.is_on_ground and it.truth.seconds < 7800.0)
+  strayed = endings.filter(it => it.finish == :given_up and it.truth.seconds < 7800.0)
   expect not strayed.is_empty()
   expect strayed.all(it => 2e6 < it.truth.state.position.y.abs() < 2.002e6)
 }

@@ -9,9 +9,10 @@ pub table Outcome | severity: Int | label: Str {
   into_reserve    | 1             | "landed, but used the reserve"
   off_site        | 2             | "landed outside the site"
   on_hazard       | 3             | "landed on a hazard"
-  crashed         | 4             | "crashed under power"
-  out_of_fuel     | 4             | "ran out of fuel and crashed"
-  never_landed    | 5             | "never reached the ground"
+  underground     | 4             | "started below the ground"
+  crashed         | 5             | "crashed under power"
+  out_of_fuel     | 5             | "ran out of fuel and crashed"
+  never_landed    | 6             | "never reached the ground"
 }
 
 pub data Touchdown {
@@ -23,7 +24,7 @@ pub data Touchdown {
 }
 
 fn touchdown_of(plan: Mission, ending: Ending) -> Touchdown? {
-  if not ending.is_on_ground { return none }
+  if ending.finish != :touched_down { return none }
   state = ending.truth.state
   site = plan.sites[ending.site]
   offset_m = moon.ground_offset(site.center(), state.position)
@@ -71,7 +72,7 @@ pub fn judge(plan: Mission, ending: Ending) -> Verdict {
   // Nobody is told that a landing was safe when it would have broken the lander, or missed the
   // site.
   claim if result.outcome == :safe {
-    ending.is_on_ground
+    ending.finish == :touched_down
       and ending.hazard is none
       and ending.truth.fuel_kg >= plan.lander.reserve_kg
       and -ending.truth.state.velocity.z <= plan.lander.max_sink_m_s
@@ -80,9 +81,16 @@ pub fn judge(plan: Mission, ending: Ending) -> Verdict {
         <= plan.sites[ending.site].radius_m
   }
 
+  // Only a real touchdown goes into the speeds and the scatter.
+  claim (result.touchdown is not none) == (ending.finish == :touched_down)
+
   touchdown = touchdown_of(plan, ending)
   Verdict {
-    outcome: classify(plan.lander, touchdown, ending.truth.fuel_kg),
+    outcome: if ending.finish is :started_underground {
+      :underground
+    } else {
+      classify(plan.lander, touchdown, ending.truth.fuel_kg)
+    },
     site: ending.site,
     touchdown,
     margin_kg: ending.truth.fuel_kg - plan.lander.reserve_kg,

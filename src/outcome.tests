@@ -13,7 +13,7 @@ fn at_bela(
 ) -> Verdict {
   state = State { position: vec3(120.0 + miss_m, 90.0, 0.0), velocity: vec3(0.0, drift, -sink) }
   truth = Truth { seconds: 1000.0, state, fuel_kg }
-  judge(samples.example(), Ending { truth, is_on_ground: true, site: 1, hazard })
+  judge(samples.example(), Ending { truth, finish: :touched_down, site: 1, hazard })
 }
 
 test "a landing at every limit is safe, and one past any of them isn't" {
@@ -37,7 +37,7 @@ test "several faults at once still give one outcome" {
 test "a flight that was given up has no touchdown" {
   still = State { position: vec3(0.0, 0.0, 5.0), velocity: vec3(0.0, 0.0, 0.0) }
   truth = Truth { seconds: 9000.0, state: still, fuel_kg: 30.0 }
-  expect judge(samples.example(), Ending { truth, is_on_ground: false, site: 0, hazard: "crater" })
+  expect judge(samples.example(), Ending { truth, finish: :given_up, site: 0, hazard: "crater" })
     == Verdict { outcome: :never_landed, site: 0, touchdown: none, margin_kg: 5.0 }
 }
 
@@ -49,6 +49,7 @@ test "verdicts are ordered from the best to the worst" {
     at_bela(miss_m: 30.0, fuel_kg: 0.0),
     at_bela(miss_m: 90.0),
     at_bela(hazard: "crater"),
+    Verdict { outcome: :underground, site: 0, touchdown: none, margin_kg: 940.0 },
     at_bela(sink: 3.0, fuel_kg: 0.0),
     at_bela(drift: 9.0),
     at_bela(sink: 30.0, fuel_kg: 0.0),
@@ -75,5 +76,8 @@ test "a trial that starts below the ground isn't a safe landing" {
   endings = List.filled_by(20, trial => flight.fly(plan, 1, trial).ending)
   buried = endings.filter(ending => ending.truth.state.altitude_m() < -1.0)
   expect not buried.is_empty()
-  for ending in buried { expect judge(plan, ending).outcome != :safe }
+  for ending in buried {
+    expect judge(plan, ending)
+      == Verdict { outcome: :underground, site: 0, touchdown: none, margin_kg: 65.0 }
+  }
 }

@@ -90,10 +90,11 @@ pub fn timeline(plan: Mission, flown: Flight, spacing: Seconds?) -> Text {
   }
 
   end = flown.ending
-  event = match (end.is_on_ground, end.hazard) {
-    (false, _) => "given up"
-    (true, some(hazard)) => "touchdown on {hazard}"
-    (true, none) => "touchdown"
+  event = match (end.finish, end.hazard) {
+    (:given_up, _) => "given up"
+    (:started_underground, _) => "not flown"
+    (:touched_down, some(hazard)) => "touchdown on {hazard}"
+    (:touched_down, none) => "touchdown"
   }
 
   var last = motion_cells(plan, fixed(end.truth.seconds, 1), end.truth.state, end.site)

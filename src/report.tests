@@ -95,3 +95,13 @@ test "an absurd mission still gets a whole report" (extremes: [Extreme; 4]) {
   expect cells(report, "total") == ["1"]
   expect not report.contains("NaN") and not report.contains("Infinity")
 }
+
+test "trials that start below the ground are counted, but not among the touchdowns" {
+  var plan = samples.example()
+  plan.start.altitude_m = 1.0
+  buried = List.filled_by(10, i => flight.fly(plan, 1, i + 1)).count(it => it.samples.is_empty())
+  report = run(plan, 1, 10)
+  expect 0 < buried < 9 and cells(report, "started below the ground")[0] == "{buried}"
+  expect cells(report, "Touchdown, in the")[0] == "{10 - buried}"
+    and cells(report, "total") == ["10"]
+}
