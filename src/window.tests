@@ -65,3 +65,15 @@ test "a site next door is affordable with the gauge only just above the reserve"
   plan.lander.reserve_kg = Amount(flight.fly(plan, 1, 1).ending.truth.fuel_kg - 0.2)
   expect chance_at(plan, 1) is some(chance) and chance.seconds_before_end < 6.0
 }
+
+test "a gauge that always reads too low leaves no chance, even at the very start" {
+  // The margin is just over 1 kg, and this trial's gauge reads several kg low.
+  var plan = samples.perfect()
+  plan.lander.reserve_kg = 41.0
+  plan.errors.fuel_gauge_kg = 10.0
+  plan.errors.hazard_camera.range_m = 1e7
+  plan.sites.truncate(2)
+  trial = 2
+  expect flight.fly(with_crater(plan, 0, 1e7), 1, trial).ending.site == 0
+  expect chance_at(plan, 1, trial) is none
+}
