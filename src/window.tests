@@ -77,3 +77,16 @@ test "a gauge that always reads too low leaves no chance, even at the very start
   expect flight.fly(with_crater(plan, 0, 1e7), 1, trial).ending.site == 0
   expect chance_at(plan, 1, trial) is none
 }
+
+// This asks the pilot itself, by putting a crater in its way.
+test "for any mission, there's a last chance just when a hazard could really be escaped" (
+  seed: u16,
+) {
+  var plan = samples.invented(seed).without_hazards()
+  plan.errors.fuel_gauge_kg = mission.Spread(plan.lander.fuel_kg / 4.0)
+  plan.errors.start_velocity_m_s = 1.0
+  chance = chance_at(plan, 1, seed)
+  visible_below_m = if chance is some(it) { it.altitude_m + 1e-6 } else { 1e7 }
+  flown = flight.fly(with_crater(plan, 0, Amount(visible_below_m)), 1, seed)
+  expect (flown.ending.site == 1) == (chance is not none)
+}
