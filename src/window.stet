@@ -17,6 +17,7 @@ pub fn last_chance(briefing: Briefing, flown: Flight, site: Int) -> LastChance? 
   claim if result is some(chance) {
     any sample in flown.samples {
       diversion.assess(briefing, sample.on_board, [site]) is :accepted(_)
+        and sample.truth.seconds != 0.0
         and identical(chance.altitude_m, sample.truth.state.position.z)
         and identical(chance.seconds_before_end, flown.ending.truth.seconds - sample.truth.seconds)
     }
@@ -24,6 +25,9 @@ pub fn last_chance(briefing: Briefing, flown: Flight, site: Int) -> LastChance? 
 
   var is_ended_by_fuel = false
   for sample in reverse flown.samples {
+    // The pilot can't divert at the very start, when it has yet to read its camera or its gauge.
+    if sample.truth.seconds == 0.0 { break }
+
     // No search is needed once the reserve is being spent, which may be for hours of a failed
     // flight.
     if sample.on_board.gauge_kg < briefing.lander.reserve_kg {
