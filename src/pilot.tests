@@ -121,3 +121,17 @@ test "a pilot that was refused keeps asking, even once the hazard is out of sigh
   for _ in 0..4 { fly_tick(edit pilot, edit world, [], 0.0) }
   expect pilot.leg.site == 1
 }
+
+test "a wide hazard that's right under the lander is seen, though its center is out of range" {
+  var plan = samples.perfect()  // Its camera's range is 100 m.
+  plan.sites[0].hazards = [
+    mission.Hazard {
+      name: "a long slope",
+      downrange_m: -150.0,
+      radius_m: 170.0,
+      visible_below_m: 700.0,
+    },
+  ]
+
+  expect outcome_of(plan, flight.fly(plan, 1, 1)) == :safe
+}
