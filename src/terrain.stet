@@ -1,12 +1,12 @@
 // The hazards that are really there in one trial, and which of them the camera can see.
 import random
 import vectors { vec3 }
-import ./mission { Hazard, Mission }
+import ./mission { Amount, Hazard, Mission }
 import ./moon { Vector }
 
 data Placed { hazard: Hazard, site: Int, center: Vector, is_overlooked: Bool }
 
-pub type Terrain { hazards: List<Placed>, camera_range_m: F64 }
+pub type Terrain { hazards: List<Placed>, camera_range_m: Amount }
 
 // Each hazard here is one that the mission lists for its site.
 pub spec fn Terrain.is_from(self, plan: Mission) -> Bool {
@@ -45,6 +45,15 @@ pub fn Terrain.sites_with_visible_hazards(self, position: Vector) -> List<Int> {
   claim every site in result {
     any placed in @hazards {
       placed.site == site and position.z < placed.hazard.visible_below_m
+    }
+  }
+
+  // Whatever its range, it sees a hazard that's right under it, unless it has overlooked that one.
+  claim every placed in @hazards {
+    if moon.ground_offset(placed.center, position).length() <= placed.hazard.radius_m
+        and position.z < placed.hazard.visible_below_m
+        and not placed.is_overlooked {
+      result.has(placed.site)
     }
   }
 
