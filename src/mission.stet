@@ -103,7 +103,7 @@ pub data Sensor { bias: Spread = 0.0, noise: Spread = 0.0, below_m: Amount = 1e7
 pub data Accelerometer { bias: SmallSpread = 0.0, noise: SmallSpread = 0.0 }
 
 pub data HazardCamera {
-  range_m: Amount = 1e7,      // over the ground
+  range_m: Amount = 1e7,      // over the ground, to the nearest edge of a hazard
   miss_chance: Chance = 0.0,  // that it never sees a hazard, in any one trial
 }
 

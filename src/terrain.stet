@@ -40,6 +40,19 @@ fn Placed.distance_m(self, position: Vector) -> F64 {
   moon.ground_offset(@center, position).length()
 }
 
+// This is zero from anywhere over the hazard.
+fn Placed.distance_to_edge_m(self, position: Vector) -> F64 {
+  to_center_m = @distance_m(position)
+  if to_center_m <= @hazard.radius_m { 0.0 } else { to_center_m - @hazard.radius_m }
+}
+
+// It's right under this position, near enough to be visible, and not one that the camera overlooks.
+spec fn Placed.is_in_plain_view(self, position: Vector) -> Bool {
+  moon.ground_offset(@center, position).length() <= @hazard.radius_m
+    and position.z < @hazard.visible_below_m
+    and not @is_overlooked
+}
+
 pub fn Terrain.sites_with_visible_hazards(self, position: Vector) -> List<Int> {
   // From too high up, the camera gives nothing away.
   claim every site in result {
@@ -48,20 +61,20 @@ pub fn Terrain.sites_with_visible_hazards(self, position: Vector) -> List<Int> {
     }
   }
 
-  // Whatever its range, it sees a hazard that's right under it, unless it has overlooked that one.
+  // Whatever its range, it sees a hazard that's in plain view.
   claim every placed in @hazards {
-    if moon.ground_offset(placed.center, position).length() <= placed.hazard.radius_m
-        and position.z < placed.hazard.visible_below_m
-        and not placed.is_overlooked {
-      result.has(placed.site)
-    }
+    if placed.is_in_plain_view(position) { result.has(placed.site) }
   }
 
   var sites = List<Int>()
-  for placed in @hazards {
+  for at, placed in @hazards {
+    invariant every done in @hazards[..at] {
+      if done.is_in_plain_view(position) { sites.has(done.site) }
+    }
+
     if position.z < placed.hazard.visible_below_m
         and not placed.is_overlooked
-        and placed.distance_m(position) <= @camera_range_m {
+        and placed.distance_to_edge_m(position) <= @camera_range_m {
       sites.push(placed.site)
     }
   }

@@ -20,10 +20,10 @@ fn with_pit(chance: mission.Chance, miss_chance: mission.Chance, seed: Int = 1) 
 const over_pit = vec3(130.0, 85.0, 10.0)
 
 test "a hazard is seen only from low down and nearby" {
-  terrain = with_pit(1.0, 0.0)
-  expect terrain.sites_with_visible_hazards(vec3(31.0, 85.0, 49.9)) == [1]
-  expect terrain.sites_with_visible_hazards(vec3(31.0, 85.0, 50.0)) == []
-  expect terrain.sites_with_visible_hazards(vec3(29.0, 85.0, 49.9)) == []
+  terrain = with_pit(1.0, 0.0)  // The pit's near edge is at 126 m.
+  expect terrain.sites_with_visible_hazards(vec3(26.1, 85.0, 49.9)) == [1]
+  expect terrain.sites_with_visible_hazards(vec3(26.1, 85.0, 50.0)) == []
+  expect terrain.sites_with_visible_hazards(vec3(25.9, 85.0, 49.9)) == []
 }
 
 test "a hazard that's overlooked is still there, and one that's absent isn't" {
