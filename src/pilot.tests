@@ -135,3 +135,12 @@ test "a wide hazard that's right under the lander is seen, though its center is 
 
   expect outcome_of(plan, flight.fly(plan, 1, 1)) == :safe
 }
+
+test "a lander doesn't divert to another site inside the crater that it has just seen" {
+  var plan = samples.perfect()  // Bela is 150 m from Asha.
+  plan.sites[0].hazards = [
+    mission.Hazard { name: "a wide crater", radius_m: 200.0, visible_below_m: 700.0 },
+  ]
+  flown = flight.fly(plan, 1, 1)
+  expect flown.ending.site == 2 and outcome_of(plan, flown) == :safe
+}
