@@ -144,3 +144,38 @@ test "a lander doesn't divert to another site inside the crater that it has just
   flown = flight.fly(plan, 1, 1)
   expect flown.ending.site == 2 and outcome_of(plan, flown) == :safe
 }
+
+type Nearby = Int where -100 <= it <= 100
+type Radius = Int where 1 <= it <= 150
+
+// A site near the origin, and the radius of a crater at its center, if it has one.
+data Spot { x: Nearby, y: Nearby, radius: Radius, crater: Radius? }
+
+fn Spot.site(self, number: Int) -> mission.Site {
+  var site = mission.Site {
+    name: "site {number}",
+    downrange_m: F64(@x),
+    crossrange_m: F64(@y),
+    radius_m: F64(@radius),
+  }
+
+  if @crater is some(radius) {
+    site.hazards.push(mission.Hazard {
+      name: "a crater",
+      radius_m: F64(radius),
+      visible_below_m: 700.0,
+    })
+  }
+
+  site
+}
+
+test "however sites and hazards overlap, a lander that sees them all in time lands clear" (
+  spots: [Spot; 3],
+) {
+  var plan = samples.perfect()
+  plan.errors.hazard_camera.range_m = 1e7
+  charu = plan.sites[2]  // It's affordable, and beyond the reach of any of these craters.
+  plan.sites = List.filled_by(3, i => spots[i].site(i)) + [charu]
+  expect outcome_of(plan, flight.fly(plan, 1, 1)) == :safe
+}
