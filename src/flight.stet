@@ -6,6 +6,7 @@ import ./mission { Mission }
 import ./moon { State, Vector }
 import ./pilot { Entry, Pilot }
 import ./signals { Command, Readings }
+import ./terrain
 import ./world { World }
 
 // A flight is given up once it has overrun its phases by more than a low orbit, or has strayed so
@@ -96,11 +97,10 @@ pub fn fly_briefed(plan: Mission, briefing: Briefing, seed: Int, trial: Int) -> 
     and result.ending.site == alone.leg.site
     and identical(result.log, alone.log)
 
-  // The camera reports a site only when the lander is truly low enough to see one of its hazards.
+  // The camera reports a site only when the lander is truly low enough to see a hazard in it.
   claim every World.measure(measured_in) returned readings {
     every index in readings.unsafe_sites {
-      plan.sites.get(index) is some(site)
-        and any hazard in site.hazards { measured_in.state.position.z < hazard.visible_below_m }
+      terrain.could_show_hazard(plan, index, measured_in.state.position.z)
     }
   }
 

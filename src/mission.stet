@@ -84,6 +84,16 @@ fn Hazard.overlaps_site(self, site_radius_m: F64) -> Bool {
 
 pub fn Site.center(self) -> Vector { vec3(@downrange_m, @crossrange_m, 0.0) }
 
+pub fn Site.center_of(self, hazard: Hazard) -> Vector {
+  @center() + vec3(hazard.downrange_m, hazard.crossrange_m, 0.0)
+}
+
+// A hazard is at the site that lists it, and at any other that it reaches into.
+pub fn Site.is_reached_by(self, hazard: Hazard, owner: Site) -> Bool {
+  @name == owner.name
+    or moon.ground_offset(owner.center_of(hazard), @center()).length() < hazard.radius_m + @radius_m
+}
+
 // The first is the primary site.
 pub type Sites = List<Site>
   where it.size > 0 and has_distinct_names(it), "must list one site or more, with different names"

@@ -71,11 +71,12 @@ test "with no errors, an accepted diversion lands on its site with the fuel that
   y: Step,
   reserve_kg: Reserve,
 ) {
-  var plan = with_crater(samples.perfect(), 0, Amount(7.0 * 2.0.powi(height)))
+  var plan = with_crater(samples.perfect(), 0, Amount(7.0 * 2.0.powi(height)), radius_m: 0.1)
   plan.errors.hazard_camera.range_m = 1e7
   plan.lander.reserve_kg = Amount(F64(reserve_kg))
   plan.sites[1].downrange_m = mission.Offset(F64(x) * 2.0.powi(distance))
   plan.sites[1].crossrange_m = mission.Crossrange(F64(y) * 2.0.powi(distance))
+  plan.sites[1].radius_m = 0.1  // Even a site that's a meter away is clear of the crater.
   plan.sites.truncate(2)
   flown = flight.fly(plan, 1, 1)
   end = flown.ending.truth

@@ -20,8 +20,13 @@ pub fn risky() -> Mission {
 }
 
 // Adds a crater that covers the middle of a site.
-pub fn with_crater(take plan: Mission, site: Int, visible_below_m: Amount) -> Mission {
-  plan.sites[site].hazards.push(Hazard { name: "a crater", radius_m: 20.0, visible_below_m })
+pub fn with_crater(
+  take plan: Mission,
+  site: Int,
+  visible_below_m: Amount,
+  radius_m: Positive = 20.0,
+) -> Mission {
+  plan.sites[site].hazards.push(Hazard { name: "a crater", radius_m, visible_below_m })
   plan
 }
 
@@ -64,7 +69,7 @@ fn gate_before(edit rng: Rng, gate: Gate, seconds: F64) -> Gate {
 }
 
 // A mission with no errors, and a lander and phases of its own. Its primary site has a crater
-// that's seen from some height, and its other site is from 5 m to 20 km away.
+// that's seen from some height, and its other site is clear of it, from 5 m to 20 km away.
 pub fn invented(seed: Int) -> Mission {
   var rng = random.new(seed), phases = List<Phase>()
   var gate = Gate {
@@ -93,12 +98,17 @@ pub fn invented(seed: Int) -> Mission {
         name: "Other",
         downrange_m: Offset(distance_m * bearing.cos()),
         crossrange_m: mission.Crossrange(distance_m * bearing.sin()),
-        radius_m: 5.0,
+        radius_m: 1.0,
       },
     ],
   }
 
-  with_crater(plan, 0, Amount(roughly(edit rng, floor_m + 0.1, 1.5 * gate.altitude_m)))
+  with_crater(
+    plan,
+    0,
+    Amount(roughly(edit rng, floor_m + 0.1, 1.5 * gate.altitude_m)),
+    radius_m: 1.0,
+  )
 }
 
 // The rest of the report's first line that begins with this label, split into words.

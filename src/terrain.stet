@@ -1,18 +1,30 @@
 // The hazards that are really there in one trial, and which of them the camera can see.
 import random
-import vectors { vec3 }
 import ./mission { Amount, Hazard, Mission }
 import ./moon { Vector }
 
+// A hazard that reaches into several sites is placed once for each.
 data Placed { hazard: Hazard, site: Int, center: Vector, is_overlooked: Bool }
 
 pub type Terrain { hazards: List<Placed>, camera_range_m: Amount }
 
-// Each hazard here is one that the mission lists for its site.
+// Each hazard here is one that the mission lists, and that reaches its site.
 pub spec fn Terrain.is_from(self, plan: Mission) -> Bool {
   every placed in @hazards {
-    plan.sites.get(placed.site) is some(site)
-      and any hazard in site.hazards { identical(hazard, placed.hazard) }
+    plan.sites.get(placed.site) is some(site) and any owner in plan.sites {
+      any hazard in owner.hazards {
+        identical(hazard, placed.hazard) and site.is_reached_by(hazard, owner)
+      }
+    }
+  }
+}
+
+// Whether a hazard that reaches into this site is visible from this altitude.
+pub spec fn could_show_hazard(plan: Mission, index: Int, altitude_m: F64) -> Bool {
+  plan.sites.get(index) is some(site) and any owner in plan.sites {
+    any hazard in owner.hazards {
+      site.is_reached_by(hazard, owner) and altitude_m < hazard.visible_below_m
+    }
   }
 }
 
@@ -22,13 +34,20 @@ pub fn Terrain.new(plan: Mission, seed: i128) -> Terrain {
   var rng = random.new(seed)
   camera = plan.errors.hazard_camera
   var hazards = List<Placed>()
-  for index, site in plan.sites {
-    for hazard in site.hazards {
+  for owner in plan.sites {
+    for hazard in owner.hazards {
       is_there = rng.float() < hazard.chance
       is_overlooked = rng.float() < camera.miss_chance
-      center = site.center() + vec3(hazard.downrange_m, hazard.crossrange_m, 0.0)
-      if is_there {
-        hazards.push(Placed { hazard, site: index, center, is_overlooked })
+      if not is_there { continue }
+      for index, site in plan.sites {
+        if site.is_reached_by(hazard, owner) {
+          hazards.push(Placed {
+            hazard,
+            site: index,
+            center: owner.center_of(hazard),
+            is_overlooked,
+          })
+        }
       }
     }
   }
@@ -58,6 +77,12 @@ pub fn Terrain.sites_with_visible_hazards(self, position: Vector) -> List<Int> {
   claim every site in result {
     any placed in @hazards {
       placed.site == site and position.z < placed.hazard.visible_below_m
+    }
+  }
+
+  claim every plan: Mission {
+    if @is_from(plan) {
+      every site in result { could_show_hazard(plan, site, position.z) }
     }
   }
 

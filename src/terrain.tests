@@ -1,3 +1,4 @@
+import vectors { vec3 }
 import ./samples
 
 // Bela is at (120, 90), so this pit's center is at (130, 85).
@@ -62,4 +63,11 @@ test "every hazard of every site is there, and is seen from its own height" {
       .has(index)
     expect not terrain.sites_with_visible_hazards(site.center() + vec3(0.0, 0.0, top_m)).has(index)
   }
+}
+
+test "a hazard is reported at each site that it reaches into, and at no other" {
+  // Bela's edge is 125 m from Asha's center.
+  (radius_m, sites) = each((124.9, [0][..]), (125.1, [0, 1][..]))
+  terrain = Terrain(samples.with_crater(samples.perfect(), 0, 50.0, mission.Positive(radius_m)), 1)
+  expect terrain.sites_with_visible_hazards(vec3(0.0, 0.0, 10.0)) == sites
 }

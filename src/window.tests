@@ -87,6 +87,6 @@ test "for any mission, there's a last chance just when a hazard could really be 
   plan.errors.start_velocity_m_s = 1.0
   chance = chance_at(plan, 1, seed)
   visible_below_m = if chance is some(it) { it.altitude_m + 1e-6 } else { 1e7 }
-  flown = flight.fly(with_crater(plan, 0, Amount(visible_below_m)), 1, seed)
+  flown = flight.fly(with_crater(plan, 0, Amount(visible_below_m), radius_m: 1.0), 1, seed)
   expect (flown.ending.site == 1) == (chance is not none)
 }
