@@ -183,3 +183,10 @@ test "a lander with a perfect accelerometer still listens to its altimeter" {
   plan.errors.terrain_camera_m.noise = 10.0
   expect fly(plan, 1, each(1..=10)).ending.truth.state.sink_m_s().is_near(1.0, 0.1)
 }
+
+test "a start is as far short of its site as the mission says, even far from the track" {
+  var plan = samples.perfect()
+  plan.sites[0].crossrange_m = 5e5
+  start = fly(plan, 1, 1).samples[0].truth.state.position
+  expect moon.ground_offset(plan.sites[0].center(), start).length().is_near(745_000.0, 0.001)
+}
