@@ -1,3 +1,4 @@
+import vectors { Vec2 }
 import ./mission { Gate }
 import ./samples
 
@@ -169,4 +170,45 @@ test "the start is off by its stated spread on every axis" {
     expect root_mean_square(positions).is_near(200.0, 10.0)
     expect root_mean_square(velocities).is_near(0.2, 0.01)
   }
+}
+
+type Kilometers = Int where -500 <= it <= 500
+type Meters = Int where -1000 <= it <= 1000
+
+// From the site to the true start, and from there to the terrain camera's first reading.
+fn start_offsets(plan: Mission, seed: Int) -> List<Vec2<F64>> {
+  var world = World(plan, random.new(seed))
+  reading = world.measure().ground_position else panic("in range")
+  [
+    moon.ground_offset(plan.sites[0].center(), world.state.position),
+    moon.ground_offset(world.state.position, Vec3.of(reading, 0.0)),
+  ]
+}
+
+test "distances over the ground are the same, however far the mission is from the track" (
+  aside_km: Kilometers,
+  short_m: Meters,
+  hazard_m: Meters,
+  seed: u16,
+) {
+  var plan = starting_at(100.0, samples.example().without_hazards())
+  plan.start.short_of_site_m = F64(short_m)
+  plan.errors.start_position_m = 20.0
+  plan.sites.truncate(1)
+  plan.sites[0].radius_m = 1000.0
+  plan.sites[0].hazards.push(mission.Hazard {
+    name: "a rock",
+    downrange_m: F64(hazard_m),
+    radius_m: 0.01,
+    visible_below_m: 0.0,
+  })
+
+  on_track = start_offsets(plan, seed)
+  plan.sites[0].crossrange_m = 1000.0 * F64(aside_km)
+  for i, offset in start_offsets(plan, seed) { expect (offset - on_track[i]).length() < 0.01 }
+
+  // A degree of longitude shrinks with the cosine of the latitude.
+  center = plan.sites[0].center()
+  rock = center + vec3(F64(hazard_m) / (center.y / 1_737_400.0).cos(), 0.0, 0.0)
+  expect Terrain(plan, 1).hazard_at(rock) == "a rock"
 }
