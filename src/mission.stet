@@ -43,7 +43,7 @@ pub data Gate {
 
 pub fn Gate.state(self, site: Vector) -> State {
   State {
-    position: site + vec3(-@short_of_site_m, 0.0, @altitude_m),
+    position: moon.moved(site, vec3(-@short_of_site_m, 0.0, @altitude_m)),
     velocity: vec3(@forward_m_s, 0.0, -@sink_m_s),
   }
 }
@@ -85,7 +85,7 @@ fn Hazard.overlaps_site(self, site_radius_m: F64) -> Bool {
 pub fn Site.center(self) -> Vector { vec3(@downrange_m, @crossrange_m, 0.0) }
 
 pub fn Site.center_of(self, hazard: Hazard) -> Vector {
-  @center() + vec3(hazard.downrange_m, hazard.crossrange_m, 0.0)
+  moon.moved(@center(), vec3(hazard.downrange_m, hazard.crossrange_m, 0.0))
 }
 
 // A hazard is at the site that lists it, and at any other that it reaches into.

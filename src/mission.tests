@@ -10,8 +10,9 @@ fn complaint(part: Str, replacement: Str) -> Text {
 test "the start is measured from the primary site" {
   var moved = parse(samples.example_json)
   moved.sites.swap(0, 1)
+  downrange_m = 120.0 - 745_000.0 / (90.0 / 1_737_400.0).cos()
   expect moved.planned_start()
-    == State { position: vec3(-744_880.0, 90.0, 30_000.0), velocity: vec3(1680.0, 0.0, 0.0) }
+    == State { position: vec3(downrange_m, 90.0, 30_000.0), velocity: vec3(1680.0, 0.0, 0.0) }
 }
 
 test "a number that's out of range is refused, with its place" {

@@ -19,6 +19,11 @@ pub fn ground_offset(from: Vector, to: Vector) -> Vec2<F64> {
   vec2((to.x - from.x) * (from.y / radius_m).cos(), to.y - from.y)
 }
 
+// The position that's these meters downrange, crossrange and up from another.
+pub fn moved(from: Vector, meters: Vector) -> Vector {
+  from + vec3(meters.x / (from.y / radius_m).cos(), meters.y, meters.z)
+}
+
 pub data State { position: Vector, velocity: Vector }
 
 pub fn State.altitude_m(self) -> F64 { @position.z }

@@ -62,7 +62,8 @@ fn motion_cells(plan: Mission, seconds: Text, state: State, site: Int) -> List<T
 fn row(plan: Mission, sample: Sample, events: [Text]) -> List<Text> {
   truth = sample.truth
   tilt = sample.direction.xy().length().atan2(sample.direction.z).to_degrees()
-  error_m = (sample.on_board.estimate.position - truth.state.position).length()
+  (actual, believed) = (truth.state.position, sample.on_board.estimate.position)
+  error_m = moon.ground_offset(actual, believed).length().hypot(believed.z - actual.z)
   var cells = motion_cells(plan, fixed(truth.seconds, 0), truth.state, sample.on_board.leg.site)
   cells.append([
     fixed(truth.fuel_kg, 1),

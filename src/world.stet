@@ -54,7 +54,7 @@ pub fn World.new(mission: Mission, take rng: Rng) -> World {
   errors = mission.errors
   planned = mission.planned_start()
   state = State {
-    position: planned.position + draw_vector(edit rng, errors.start_position_m),
+    position: moon.moved(planned.position, draw_vector(edit rng, errors.start_position_m)),
     velocity: planned.velocity + draw_vector(edit rng, errors.start_velocity_m_s),
   }
 
@@ -144,8 +144,10 @@ pub fn World.measure(edit self) -> Readings {
   altitude_m = @state.altitude_m() + @flaws.altimeter_m + draw(edit @rng, @errors.altimeter_m.noise)
   velocity =
     @state.velocity + @flaws.velocimeter + draw_vector(edit @rng, @errors.velocimeter_m_s.noise)
-  position =
-    @state.position + @flaws.terrain_camera + draw_vector(edit @rng, @errors.terrain_camera_m.noise)
+  position = moon.moved(
+    @state.position,
+    @flaws.terrain_camera + draw_vector(edit @rng, @errors.terrain_camera_m.noise),
+  )
   Readings {
     push,
     altitude_m: if @is_in_range(@errors.altimeter_m) { altitude_m } else { none },
