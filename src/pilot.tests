@@ -180,3 +180,15 @@ test "however sites and hazards overlap, a lander that sees them all in time lan
   plan.sites = List.filled_by(3, i => spots[i].site(i)) + [charu]
   expect outcome_of(plan, flight.fly(plan, 1, 1)) == :safe
 }
+
+test "a diversion from high up burns what was predicted, even close to full throttle" {
+  var plan = with_crater(samples.perfect(), 0, 28_672.0)
+  plan.errors.hazard_camera.range_m = 1e7
+  plan.sites = [
+    plan.sites[0],
+    mission.Site { ..plan.sites[1], downrange_m: 18_432.0, crossrange_m: 0.0 },
+  ]
+  flown = flight.fly(plan, 1, 1)
+  expect accepted_routes(flown) is [route]
+    and flown.ending.truth.fuel_kg.is_near(route.fuel_left_kg, 0.5)
+}
