@@ -49,3 +49,36 @@ test "the lowest altitude is the lowest that a close search finds" (
     <= path.lowest_altitude_m()
     <= searched + 1e-6
 }
+
+type Kilometers = Int where -200 <= it <= 200
+type Height = Int where 10_000 <= it <= 30_000
+type Delay = Int where 0 <= it <= 200
+
+// The forecast prices the first path, so it's only as good as this.
+test "with no errors, replanning asks for the push that the first path did" (
+  height: Height,
+  beyond_km: Kilometers,
+  aside_km: Kilometers,
+  delay_s: Delay,
+) {
+  gate = State {
+    position: vec3(1000.0 * F64(beyond_km), 1000.0 * F64(aside_km), 7400.0),
+    velocity: vec3(358.0, 0.0, -61.0),
+  }
+
+  var state = State {
+    position: vec3(-714_000.0, 0.0, F64(height)),
+    velocity: vec3(1680.0, 0.0, 0.0),
+  }
+
+  first = Path(state, gate, F64(680 + delay_s))
+  for tick in 0..(676 + delay_s) * moon.ticks_per_second {
+    flown_s = F64(tick) * moon.tick_s
+    push = Path(state, gate, first.seconds - flown_s).push_at(moon.tick_s / 2.0)
+    planned = first.push_at(flown_s + moon.tick_s / 2.0)
+
+    // That's 0.1% of braking at full throttle.
+    expect push.length().is_near(planned.length(), 0.003)
+    state = state.after_tick(push)
+  }
+}
