@@ -9,10 +9,9 @@ import ./signals { Command, Readings }
 import ./terrain
 import ./world { World }
 
-// A flight is given up once it has overrun its phases by more than a low orbit, or has strayed so
-// far to one side that it nears a pole of the coordinates.
+// A flight is given up once it has overrun its phases by more than a low orbit, or has left the
+// corridor.
 const overrun_s = 7200
-const corridor_m = 2e6
 
 // How things really stand at one instant.
 pub data Truth { seconds: F64, state: State, fuel_kg: F64 }
@@ -133,7 +132,7 @@ pub fn fly_briefed(plan: Mission, briefing: Briefing, seed: Int, trial: Int) -> 
       and pilot.leg == alone.leg
       and identical(pilot.log, alone.log)
 
-    if is_on_ground or now.state.position.y.abs() > corridor_m { break }
+    if is_on_ground or now.state.position.y.abs() > moon.corridor_m { break }
     command = pilot.steer()
     thrust_n = world.advance(command)
     if tick % moon.ticks_per_second == 0 {

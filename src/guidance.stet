@@ -1,5 +1,5 @@
 // Polynomial guidance: the path that joins two states in a given time, with a cubic on each axis.
-import vectors { vec3 }
+import vectors { Vec2, Vec3, vec2, vec3 }
 import ./moon { State, Vector }
 
 pub type Path {
@@ -14,8 +14,34 @@ pub type Path {
 pub fn Path.new(start: State, end: State, seconds: F64) -> Path {
   require seconds > 0.0
 
-  widening = 1.0 + (start.altitude_m() + end.altitude_m()) / (2.0 * moon.radius_m)
-  stretch = vec3(widening * (end.position.y / moon.radius_m).cos(), widening, 1.0)
+  over_flat_ground = fit(start, end, seconds, vec3(1.0, 1.0, 1.0))
+  fit(start, end, seconds, over_flat_ground.mean_stretch())
+}
+
+// Gauss's rule for a mean: shares of the time, and their weights.
+const gauss_points = [(0.1127016653792583, 5.0), (0.5, 8.0), (0.8872983346207417, 5.0)]
+
+// The stretch along the whole path. Each moment counts for the ground that it covers, or else a
+// braking path would miss its end, and replanning would ask for a push that wasn't forecast.
+fn Path.mean_stretch(self) -> Vector {
+  var total = vec2(0.0, 0.0), stretched = vec2(0.0, 0.0)
+  for (share, weight) in gauss_points {
+    state = @state_at(share * @seconds)
+    covered = (state.velocity.xy().abs() + vec2(1e-9, 1e-9)) * weight  // A hover covers no ground.
+    total += covered
+    stretched += covered / stretch_at(state.position)
+  }
+
+  Vec3.of(total / stretched, 1.0)
+}
+
+// A wild path can pass through the Moon or over a pole, where this would otherwise be zero.
+fn stretch_at(position: Vector) -> Vec2<F64> {
+  widening = 1.0 + max(position.z, 0.0) / moon.radius_m
+  vec2(widening * (min(position.y.abs(), moon.corridor_m) / moon.radius_m).cos(), widening)
+}
+
+fn fit(start: State, end: State, seconds: F64, stretch: Vector) -> Path {
   mean_velocity = (end.position - start.position) * stretch / seconds
   Path {
     seconds,

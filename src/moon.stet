@@ -10,6 +10,9 @@ pub type Vector = Vec3<F64>
 pub const radius_m = 1_737_400.0
 pub const gravitational_parameter = 4.9028e12  // m³/s²
 
+// Any further to one side of the track is too near to a pole of the coordinates.
+pub const corridor_m = 2e6
+
 // The flight is integrated, measured and replanned once in each tick.
 pub const ticks_per_second = 4
 pub const tick_s = 1.0 / F64(ticks_per_second)

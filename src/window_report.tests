@@ -17,7 +17,7 @@ test "trials in which a site was never affordable stay in its figures" {
 
 test "a diversion's predicted margin is shown even where it would be refused" {
   row = cells(ideal_margins(samples.example()), "final descent")
-  expect row == ["10", "6.39", "-4.33", "no", "path"]
+  expect row == ["10", "6.39", "-4.34", "no", "path"]
 }
 
 test "a mission may have just one site" {
