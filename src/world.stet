@@ -139,6 +139,9 @@ pub fn World.measure(edit self) -> Readings {
   claim (result.ground_position is not none)
     == (@state.position.z < @errors.terrain_camera_m.below_m)
 
+  // The camera passes on all that it sees from where the lander truly is.
+  claim result.unsafe_sites == @terrain.sites_with_visible_hazards(@state.position)
+
   push =
     @last_push + @flaws.accelerometer + draw_vector(edit @rng, @errors.accelerometer_m_s2.noise)
   altitude_m = @state.altitude_m() + @flaws.altimeter_m + draw(edit @rng, @errors.altimeter_m.noise)
