@@ -4,7 +4,10 @@
 - SPEC.md doesn't say what a lander does when its site is unsafe and no diversion is affordable. Here it carries on to that site, and keeps asking once a second.
 - SPEC.md doesn't say whether a soft landing that has eaten into the reserve is a success. Here it's an outcome of its own, and isn't counted as a safe landing.
 - SPEC.md doesn't mention attitude. Here there's no limit on tilt or on how fast the lander turns, which flatters very late diversions.
-- SPEC.md doesn't say how good a diversion's predicted fuel has to be, and it has no allowance for its own error. So a diversion that's accepted right at the reserve can use a little of it, even with no errors. If a later phase is more than the engine can fly, the prediction can be far out. Should such a diversion be refused? Here it isn't.
+- SPEC.md doesn't say how good a diversion's predicted fuel has to be, and it has no allowance for its own error. So a diversion that's accepted right at the reserve can use a little of it, even with no errors. Should it have to leave a margin beyond the reserve? Here it doesn't.
+- The prediction takes the phases after a diversion as planned, and doesn't look at the touchdown speed. If the engine can't fly those phases, a diversion that's accepted with a wide margin can end in a crash or a dry tank. That's rare: with no errors, 20 of about 40,000 invented landers that would otherwise have landed softly. Should such a diversion be refused? Here it isn't, since a phase that's only a little beyond the engine does no harm.
+- SPEC.md doesn't say whether sites may overlap, or lie under one hazard. Here they may, and a hazard rules out each site that it reaches into, even a large one whose center is clear.
+- SPEC.md doesn't say what becomes of a trial whose start error puts it below the ground. Here it's a failure of its own kind. Should such a mission be refused instead?
 
 ## Rules that must always hold
 1. Guidance knows only what the sensors have told it. It never sees the true state, or a hazard that the camera hasn't seen.
