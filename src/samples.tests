@@ -30,6 +30,33 @@ pub fn with_crater(
   plan
 }
 
+// The example's last four phases, with fuel to spare. A crater at the edge of site A is seen at
+// once, and site B is 8 km away.
+pub fn far_refuge(min_n: Positive) -> Mission {
+  var plan = perfect()
+  plan.lander.dry_kg = 800.0
+  plan.lander.fuel_kg = 400.0
+  plan.lander.throttle.min_n = min_n
+  plan.start = plan.phases[1].to
+  plan.phases = plan.phases[2..]
+  crater = Hazard { name: "a crater", downrange_m: 20.0, radius_m: 5.0, visible_below_m: 1000.0 }
+  plan.sites = [
+    Site { name: "A", downrange_m: 0.0, crossrange_m: 0.0, radius_m: 30.0, hazards: [crater] },
+    Site { name: "B", downrange_m: 8000.0, crossrange_m: 0.0, radius_m: 30.0 },
+  ]
+
+  plan
+}
+
+// After the flight to B, it would be too light for its lowest throttle to let it down.
+pub fn too_light() -> Mission {
+  var plan = far_refuge(1690.0)
+  plan.phases[1].seconds = 180
+  plan.phases[1].to.altitude_m = 50.0
+  plan.phases[2].to.altitude_m = 50.0
+  plan
+}
+
 fn between(edit rng: Rng, low: F64, high: F64) -> F64 { low + (high - low) * rng.float() }
 
 // Each power of ten is as likely as the next.

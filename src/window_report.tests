@@ -26,3 +26,11 @@ test "a mission may have just one site" {
   trial = campaign.fly_trial(plan, 1, 1)
   expect section(plan, [trial], trial) == "There's no other site to divert to.\n"
 }
+
+test "a later phase beyond the throttle range leaves no path, and no last chance" {
+  plan = samples.too_light()
+  trial = campaign.fly_trial(plan, 1, 1)
+  report = section(plan, [trial], trial)
+  expect cells(report, "seconds to go") == ["never", "never", "never", "never", "never", "never"]
+  for phase in plan.phases { expect cells(report, phase.name)[1..] == ["no", "path"] }
+}
