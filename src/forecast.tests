@@ -72,22 +72,19 @@ fn is_delicate(plan: mission.Mission, later_phases: [mission.Phase], weight_n: F
     or plan.final_descent_m_s - plan.phases[plan.phases.size - 1].to.sink_m_s > 3.0
 }
 
-// Returns none if it didn't divert. It does too if the mission's own later phases held the engine
-// at an end of its range or led into the ground, since the forecast takes those phases as planned.
+// Returns none if it didn't divert. It does too if the mission's own later phases led into the
+// ground, since the forecast doesn't look for that.
 fn compare(seed: Int) -> Comparison? {
   plan = samples.invented(seed)
   flown = flight.fly(plan, 1, 1)
   entry = try flown.log.last()
   :asked_to_divert(:accepted(route)) = entry.happening else return none
-  Lander { throttle, dry_kg, specific_impulse_s, .. } = plan.lander
+  Lander { dry_kg, specific_impulse_s, .. } = plan.lander
   later_phases = plan.phases[route.leg.phase + 1..]
   gate_second = entry.second + route.leg.ticks_left / 4
   descent_second = gate_second + later_phases.sum(phase => phase.seconds)
   expect flown.samples.size > gate_second  // Its own leg never leads into the ground.
   if flown.samples.size <= descent_second { return none }
-  for sample in flown.samples[gate_second..descent_second] {
-    if sample.thrust_n == throttle.min_n or sample.thrust_n == throttle.max_n { return none }
-  }
 
   left_kg = flown.ending.truth.fuel_kg
   weight_n = (dry_kg + left_kg) * 1.62

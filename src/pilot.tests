@@ -192,3 +192,21 @@ test "a diversion from high up burns what was predicted, even close to full thro
   expect accepted_routes(flown) is [route]
     and flown.ending.truth.fuel_kg.is_near(route.fuel_left_kg, 0.5)
 }
+
+// These engines and phases range from easy to impossible, at both ends of the throttle range.
+test "with no errors, a diversion ends in a safe landing, whatever the engine and the phases" (
+  seed: u16,
+) {
+  var rng = random.new(seed)
+  for _ in 0..10 {
+    var plan = samples.far_refuge(mission.Positive(F64(800 + rng.below(1000))))
+    plan.lander.throttle.max_n = mission.Positive(F64(2000 + rng.below(1400)))
+    plan.sites[1].downrange_m = mission.Offset(F64(100 + rng.below(8000)))
+    for edit phase in plan.phases { phase.seconds = mission.Seconds(4 + rng.below(120)) }
+    flown = flight.fly(plan, 1, 1)
+    if accepted_routes(flown) is [route] {
+      expect outcome_of(plan, flown) == :safe
+      expect flown.ending.truth.fuel_kg.is_near(route.fuel_left_kg, 0.5)
+    }
+  }
+}
