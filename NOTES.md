@@ -5,7 +5,7 @@
 - SPEC.md doesn't say whether a soft landing that has eaten into the reserve is a success. Here it's an outcome of its own, and isn't counted as a safe landing.
 - SPEC.md doesn't mention attitude. Here there's no limit on tilt or on how fast the lander turns, which flatters very late diversions.
 - SPEC.md doesn't say how good a diversion's predicted fuel has to be, and it has no allowance for its own error. So a diversion that's accepted right at the reserve can use a little of it, even with no errors. Should it have to leave a margin beyond the reserve? Here it doesn't.
-- The prediction takes the phases after a diversion as planned, and doesn't look at the touchdown speed. If the engine can't fly those phases, a diversion that's accepted with a wide margin can end in a crash or a dry tank. That's rare: with no errors, 20 of about 40,000 invented landers that would otherwise have landed softly. Should such a diversion be refused? Here it isn't, since a phase that's only a little beyond the engine does no harm.
+- The prediction doesn't look at the touchdown speed, or hold the phases after a diversion to the floor. So a diversion can still end in a hard landing, if the last gate sinks faster than the legs can take and leaves little room to brake. Of about 40,000 invented landers that diverted with no errors, 10 crashed that would otherwise have landed softly, at up to 5.55 m/s against a limit of 5. Should such a diversion be refused too? Here it isn't.
 - SPEC.md doesn't say whether sites may overlap, or lie under one hazard. Here they may, and a hazard rules out each site that it reaches into, even a large one whose center is clear.
 - SPEC.md doesn't say what becomes of a trial whose start error puts it below the ground. Here it's a failure of its own kind. Should such a mission be refused instead?
 
@@ -16,6 +16,7 @@
 4. Every trial gets exactly one outcome, and failures stay in the totals.
 5. A trial is called a safe landing only if it was one: slow enough, on its site, clear of hazards, and with the reserve intact.
 6. The same mission and seed give the same report, and a replay shows the very flight that was counted.
+7. No diversion is accepted if its own leg, or any phase after it, is predicted to leave the throttle range.
 
 ## Other rules
 - The engine burns from the start until touchdown or an empty tank. It can't be switched off to coast.
@@ -23,7 +24,7 @@
 - A phase ends on time, whether or not its gate was reached.
 - The hazard camera is read once a second, from 1 s on, so no diversion or last chance comes sooner. One hazard seen rules out its whole site for the rest of the flight, and any other site that it reaches into.
 - A diversion flies to the gate of this phase or the next, above the new site, and never arrives sooner than the plan would have, or more than an hour later. From the final descent it goes back up to the last gate. Its fuel is counted in the phase whose gate it flies to.
-- A diversion's own leg has to be predicted to stay within the throttle range. The phases after it are taken as planned.
+- A route that fails the check on the throttle range doesn't hide another gate or site that passes. A slower leg isn't tried just to lighten the lander for a later phase. The final descent isn't held to that check, but to the next rule.
 - A diversion is refused, as having no path, if the lander wouldn't then come down. That's when its lowest throttle exceeds its weight and slows it below 0.2 m/s in the final descent, or that descent is still unsteady after ten minutes.
 - The site that leaves the most fuel is chosen, and the first listed wins a tie.
 - The first of these that applies is the outcome: never reached the ground, crashed (out of fuel, or under power), started below the ground, on a hazard, outside the site, used the reserve, safe. A value that's exactly at its limit passes.

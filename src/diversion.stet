@@ -102,12 +102,10 @@ pub fn assess(briefing: Briefing, now: Situation, sites: [Int]) -> Answer {
     sites.has(route.leg.site) and fuel_at_gate_kg(briefing, now, route.leg) is not none
   }
 
-  // A route is offered, at any price, only if its leg and every phase after it are predicted to
-  // stay within the throttle range.
+  // A route is offered, at any price, only if it has a forecast. It has none unless its leg and
+  // every phase after it stay within the throttle range.
   claim if result is :accepted(route) | :too_costly(route) {
-    every phase in route.leg.phase..briefing.phases.size {
-      forecast.phase_cost(briefing, now.estimate, now.gauge_kg, route.leg, phase).is_within_throttle
-    }
+    fuel_at_touchdown_kg(briefing, now.estimate, now.gauge_kg, route.leg) is not none
   }
 
   claim if result is :too_costly(route) { not (route.fuel_left_kg >= briefing.lander.reserve_kg) }

@@ -136,3 +136,22 @@ test "a later phase that's only a little beyond the throttle range delays a dive
 
     """
 }
+
+test "a route with a later phase beyond the engine is no path, whatever fuel it would leave" {
+  var plan = samples.too_light()
+  plan.lander.reserve_kg = each(0.0, 400.0)
+  expect assess(Briefing(plan), flight.fly(plan.ideal(), 1, 1).samples[1].on_board, [1]) == :no_path
+}
+
+test "a cheap route that the engine can't finish doesn't hide a dearer one that it can" {
+  // Only after the long flight to B is the lander light enough to brake in its last phase.
+  var plan = samples.far_refuge(300.0).ideal()
+  plan.phases[3].seconds = 25
+  plan.sites.push(mission.Site { ..plan.sites[1], name: "C", downrange_m: 100.0 })
+  (far, near) = (1, 2)
+  now = flight.fly(plan, 1, 1).samples[1].on_board
+  expect accepted_route(plan, now, [far, near]).leg.site == near
+  plan.lander.throttle.max_n = 3050.0
+  expect assess(Briefing(plan), now, [near]) == :no_path
+  expect accepted_route(plan, now, each([far, near], [near, far])).leg.site == far
+}

@@ -105,47 +105,32 @@ fn after_final_descent_kg(briefing: Briefing, top: Descent) -> F64? {
   none
 }
 
-// What's predicted of `leg`, or of a phase after it. That starts at the gate before it, with the
-// fuel that's left by then.
-pub spec fn phase_cost(
-  briefing: Briefing,
-  estimate: State,
-  fuel_kg: F64,
-  leg: Leg,
-  phase: Int,
-) -> Cost {
-  if not (0 <= leg.phase < phase < briefing.phases.size) {
-    return path_cost(
-      briefing.lander,
-      Path(estimate, briefing.gate(leg), leg.seconds_left()),
-      fuel_kg,
-    )
+// The fuel that will be left at touchdown, after flying `leg` and every phase that follows it.
+// Returns none if one of those would leave the throttle range, or if there will be no touchdown
+// while the engine burns.
+pub fn fuel_at_touchdown_kg(briefing: Briefing, estimate: State, fuel_kg: F64, leg: Leg) -> F64? {
+  // No fuel is promised unless a path for each phase has passed the check on the throttle range.
+  claim if result is not none {
+    path_cost.calls.size >= briefing.phases.size - leg.phase
+      and every path_cost returned cost { cost.is_within_throttle }
   }
 
-  (earlier, planned) = (briefing.leg(leg.site, phase - 1), briefing.leg(leg.site, phase))
-  path_cost(
-    briefing.lander,
-    Path(briefing.gate(earlier), briefing.gate(planned), planned.seconds_left()),
-    phase_cost(briefing, estimate, fuel_kg, leg, phase - 1).fuel_left_kg,
-  )
-}
-
-// The fuel that will be left at touchdown, after flying `leg` and every phase that follows it.
-// Returns none if there will be no touchdown while the engine burns.
-pub fn fuel_at_touchdown_kg(briefing: Briefing, estimate: State, fuel_kg: F64, leg: Leg) -> F64? {
-  // No fuel is promised for a flight that the engine can't fly.
-  claim if result is not none {
-    every phase in leg.phase..briefing.phases.size {
-      phase_cost(briefing, estimate, fuel_kg, leg, phase).is_within_throttle
-    }
+  // Each is checked for this lander, with the fuel that's predicted to be left by then.
+  claim before path_cost(lander, _, start_kg) {
+    identical(lander, briefing.lander)
+      and identical(start_kg, path_cost.calls.last()?.result?.fuel_left_kg else fuel_kg)
   }
 
   var state = estimate, left_kg = fuel_kg
   for phase in leg.phase..briefing.phases.size {
+    invariant path_cost.calls.size == phase - leg.phase
+    invariant identical(left_kg, path_cost.calls.last()?.result?.fuel_left_kg else fuel_kg)
+
     next = if phase == leg.phase { leg } else { briefing.leg(leg.site, phase) }
     gate = briefing.gate(next)
-    left_kg =
-      path_cost(briefing.lander, Path(state, gate, next.seconds_left()), left_kg).fuel_left_kg
+    cost = path_cost(briefing.lander, Path(state, gate, next.seconds_left()), left_kg)
+    if not cost.is_within_throttle { return none }
+    left_kg = cost.fuel_left_kg
     state = gate
   }
 

@@ -115,8 +115,12 @@ test "most invented missions do divert, and are held to the closer bound" {
 }
 
 test "the delicate diversions that were found to be furthest out stay within their bound" {
-  comparison = compare(each(9201, 43_552, 51_664, 56_646)) else panic("it diverts")
+  comparison = compare(each(1906, 9201, 37_287, 51_664)) else panic("it diverts")
   comparison.expect_close()
+}
+
+test "delicate diversions whose later phases are beyond the throttle range are refused" {
+  expect flight.fly(samples.invented(each(43_552, 56_646)), 1, 1).ending.site == 0
 }
 
 test "a diversion that would only just graze the ground is refused" {
