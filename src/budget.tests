@@ -47,3 +47,32 @@ test "trials that never land stay in a row" {
   plan.lander.fuel_kg = 0.1
   expect cells(budget(plan, 1, 2), "all errors")[3..] == ["-", "-", "2"]
 }
+
+test "a crash ranks worst on extra fuel, and is left out of the mean" {
+  expect budget(samples.uneven_engine(), 14, 3) == """
+    An uneven engine: 3 trials of seed 14 for each row
+    Extra fuel is beyond the flight with no errors, which landed safely (margin 17.21 kg).
+
+                      mean       95%     worst      95%        95%    trials
+                  extra kg  extra kg  extra kg  miss, m  sink, m/s  not safe
+      thrust          0.11    failed    failed   7975.3      59.29         1
+      all errors      0.11    failed    failed   7975.3      59.29         1
+
+    """
+}
+
+test "there's no extra fuel to measure if the flight with no errors is lost" {
+  var plan = Mission { ..samples.uneven_engine(), name: "A weak engine" }
+  plan.lander.throttle.max_n = 2900.0
+  plan.errors.thrust_percent = 1.0
+  expect budget(plan, 1, 3) == """
+    A weak engine: 3 trials of seed 1 for each row
+    Extra fuel is beyond the flight with no errors, which crashed under power.
+
+                      mean       95%     worst      95%        95%    trials
+                  extra kg  extra kg  extra kg  miss, m  sink, m/s  not safe
+      thrust             -         -         -  19111.0     107.93         3
+      all errors         -         -         -  19111.0     107.93         3
+
+    """
+}

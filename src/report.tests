@@ -105,3 +105,41 @@ test "trials that start below the ground are counted, but not among the touchdow
   expect cells(report, "Touchdown, in the")[0] == "{10 - buried}"
     and cells(report, "total") == ["10"]
 }
+
+test "a crash with fuel in its tank has the worst margin, and no figure for its last phase" {
+  fuel_table = """
+    Fuel, in kg, of 965 with a reserve of 25
+                                    best  median     95%     99%   worst  no errors
+      burned in rough braking     663.61  665.53  665.54  665.54  665.54     665.53
+      burned in fine braking      164.80  164.80  164.81  164.81  164.81     164.81
+      burned in first hover         5.86    5.86    5.87    5.87    5.87       5.87
+      burned in vertical descent   47.51   47.51   47.52   47.52   47.52      47.51
+      burned in second hover       10.12   10.12   10.12   10.12   10.12      10.12
+      burned in slow descent       24.52   24.52   24.52   24.52   24.52      24.52
+      burned in final descent       4.40    4.40    4.69    4.69    4.69       4.43
+      margin over the reserve      17.24   16.96  failed  failed  failed      17.21
+
+
+    """
+  expect run(samples.uneven_engine(), 14, 3).contains(fuel_table)
+}
+
+test "a lander that runs dry has no figure for that phase, or for the one that it falls through" {
+  var plan = samples.perfect()
+  plan.lander.fuel_kg = 40.0
+  plan.start = plan.phases[4].to
+  plan.phases = [
+    mission.Phase { name: "first hover", seconds: 22, to: plan.start },
+    mission.Phase { name: "long hover", seconds: 74, to: plan.start },
+    plan.phases[5],
+  ]
+  fuel_table = """
+    Fuel, in kg, of 40 with a reserve of 25
+                                 best  median     95%     99%   worst  no errors
+      burned in first hover      9.64    9.64    9.64    9.64    9.64       9.64
+      margin over the reserve  failed  failed  failed  failed  failed     failed
+
+
+    """
+  expect run(plan, 1, 1).contains(fuel_table)
+}

@@ -19,6 +19,18 @@ pub fn risky() -> Mission {
   plan
 }
 
+// The third trial of seed 14 has too little thrust to brake, and crashes with 241 kg in its tank.
+pub fn uneven_engine() -> Mission {
+  var plan = Mission {
+    ..perfect(),
+    name: "An uneven engine",
+    errors: mission.Errors { thrust_percent: 5.0 },
+  }
+
+  plan.sites.truncate(1)
+  plan
+}
+
 // Adds a crater that covers the middle of a site.
 pub fn with_crater(
   take plan: Mission,
