@@ -72,7 +72,7 @@ fn Study.row(self, label: Str, plan: Mission) -> List<Text> {
   claim never uses flight.fly_briefed except [Study.verdicts]
 
   verdicts = @verdicts(plan)
-  extra_kg = verdicts.map(verdict => @ideal_margin_kg - verdict.margin_kg)
+  extra_kg = verdicts.map(verdict => @ideal_margin_kg - verdict.ranked_margin_kg())
   touchdowns = verdicts.filter_map(verdict => verdict.touchdown)
   [
     "{label}",
@@ -91,7 +91,7 @@ pub fn budget(plan: Mission, seed: Int, count: TrialNumber) -> Text uses nothing
   claim never uses flight.fly_briefed except [Study.row, flight.fly]
 
   ideal = outcome.judge(plan, flight.fly(plan.ideal(), seed, 1).ending)
-  study = Study { briefing: Briefing(plan), seed, count, ideal_margin_kg: ideal.margin_kg }
+  study = Study { briefing: Briefing(plan), seed, count, ideal_margin_kg: ideal.ranked_margin_kg() }
   var rows: List<List<Text>> = [
     ["", "mean", "95%", "worst", "95%", "95%", "trials"],
     ["", "extra kg", "extra kg", "extra kg", "miss, m", "sink, m/s", "not safe"],
@@ -111,7 +111,7 @@ pub fn budget(plan: Mission, seed: Int, count: TrialNumber) -> Text uses nothing
 
   """
     {plan.name}: {count.with_noun("trial", "trials")} of seed {seed} for each row
-    Extra fuel is beyond the flight with no errors, which {ideal.outcome.label} (margin {fixed(ideal.margin_kg, 2)} kg).
+    Extra fuel is beyond the flight with no errors, which {ideal.outcome.label} (margin {fixed(ideal.ranked_margin_kg(), 2)} kg).
 
     {columns(rows, [0])}
     """

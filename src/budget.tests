@@ -76,3 +76,28 @@ test "there's no extra fuel to measure if the flight with no errors is lost" {
 
     """
 }
+
+// Returns none if the trial was lost.
+fn landed_with_kg(plan: Mission, number: Int) -> F64? {
+  ending = flight.fly(plan, 1, number).ending
+  if outcome.judge(plan, ending).outcome is :crashed | :out_of_fuel | :never_landed | :underground {
+    return none
+  }
+
+  ending.truth.fuel_kg
+}
+
+test "for any mission, extra fuel is measured only between flights that landed" (seed: u16) {
+  plan = samples.invented_with_errors(seed)
+  var expected: List<Text> = ["-", "-", "-"]
+  if landed_with_kg(plan.ideal(), 1) is some(ideal_kg) {
+    left_kg = List.filled_by(20, i => landed_with_kg(plan, i + 1)).filter_map(kg => kg)
+    extra_kg = left_kg.map(kg => ideal_kg - kg).sorted_by(kg => kg)
+    var ranked = extra_kg.map(kg => fixed(kg, 2))
+    ranked.grow_to(20, "failed")
+    mean = if extra_kg.is_empty() { "-" } else { fixed(extra_kg.sum() / F64(extra_kg.size), 2) }
+    expected = [mean, ranked[18], ranked[19]]
+  }
+
+  expect cells(budget(plan, 1, 20), "all errors")[..3] == expected
+}

@@ -25,5 +25,5 @@ test "the first of equally bad trials is the worst" {
 test "the phases account for all the fuel that was burned" {
   trial = fly_trial(risky(), 1, each(1..=6))
   burned_kg = trial.burned_kg.sum(kg => kg else 0.0)
-  expect (burned_kg + trial.verdict.margin_kg + 25.0).is_near(965.0, 1e-6)
+  expect (burned_kg + trial.verdict.ranked_margin_kg() + 25.0).is_near(965.0, 1e-6)
 }

@@ -61,11 +61,30 @@ fn classify(lander: Lander, touchdown: Touchdown?, fuel_kg: F64) -> Outcome {
   if fuel_kg >= lander.reserve_kg { :safe } else { :into_reserve }
 }
 
-pub data Verdict {
-  outcome: Outcome,
-  site: Int,
-  touchdown: Touchdown?,
-  margin_kg: F64,  // the fuel that's left, less the reserve
+pub type Verdict {
+  pub outcome: Outcome,
+  pub site: Int,
+  pub touchdown: Touchdown?,
+  // The fuel that's left, less the reserve. It's private, since an early crash leaves the most.
+  margin_kg: F64,
+}
+
+// The margin by which the reports rank a trial.
+pub fn Verdict.ranked_margin_kg(self) -> F64 { @margin_kg }
+
+spec fn is_soft_landing(lander: Lander, ending: Ending) -> Bool {
+  ending.finish == :touched_down
+    and -ending.truth.state.velocity.z <= lander.max_sink_m_s
+    and ending.truth.state.velocity.xy().length() <= lander.max_ground_speed_m_s
+}
+
+// Whatever is in their tanks, a lander that came down in one piece ranks above one that didn't.
+pub proof fn losing_a_lander_saves_no_fuel(plan: Mission, landed: Ending, lost: Ending) {
+  require is_soft_landing(plan.lander, landed), not is_soft_landing(plan.lander, lost)
+  require landed.truth.fuel_kg >= 0.0
+
+  claim judge(plan, lost).ranked_margin_kg() < judge(plan, landed).ranked_margin_kg()
+  claim judge(plan, landed).ranked_margin_kg() == landed.truth.fuel_kg - plan.lander.reserve_kg
 }
 
 pub fn judge(plan: Mission, ending: Ending) -> Verdict {

@@ -74,8 +74,12 @@ fn fuel_section(plan: Mission, trials: [Trial], ideal: Trial) -> Text {
   }
 
   rows.push(
-    spread_row("margin over the reserve", trials.map(trial => trial.verdict.margin_kg), :low, 2)
-      + [fixed(ideal.verdict.margin_kg, 2)]
+    spread_row(
+      "margin over the reserve",
+      trials.map(trial => trial.verdict.ranked_margin_kg()),
+      :low,
+      2,
+    ) + [fixed(ideal.verdict.ranked_margin_kg(), 2)]
   )
   "Fuel, in kg, of {plan.lander.fuel_kg} with a reserve of {plan.lander.reserve_kg}\n"
     + columns(rows, [0])

@@ -1,4 +1,4 @@
-import ./flight
+import ./flight { Flight }
 import ./mission
 import ./outcome
 import ./samples { cells, risky }
@@ -142,4 +142,56 @@ test "a lander that runs dry has no figure for that phase, or for the one that i
 
     """
   expect run(plan, 1, 1).contains(fuel_table)
+}
+
+fn has_landed(plan: Mission, flown: Flight) -> Bool {
+  outcome.judge(plan, flown.ending).outcome is :safe | :into_reserve | :off_site | :on_hazard
+}
+
+// A lost flight has a figure only for a phase that it got beyond with fuel in its tank. This is for
+// flights that don't divert.
+fn plain_burn_kg(plan: Mission, flown: Flight, phase: Int) -> F64? {
+  first = try flown.samples.first_where(it => it.on_board.leg.phase == phase)
+  next_kg = flown.samples.first_where(it => it.on_board.leg.phase > phase)?.truth.fuel_kg
+  if not has_landed(plan, flown) and (next_kg is none or next_kg == 0.0) { return none }
+  first.truth.fuel_kg - (next_kg else flown.ending.truth.fuel_kg)
+}
+
+// Picks the report's five columns from cells that run from the best to the worst.
+fn plain_columns(ranked: [Text]) -> List<Text> {
+  [1, 50, 95, 99, 100].map(share => ranked[(ranked.size * share - 1) / 100])
+}
+
+test "for any mission, the fuel table gives a lost trial no credit for what it didn't burn" (
+  seed: u16,
+) {
+  plan = samples.invented_with_errors(seed)
+  flights = List.filled_by(20, i => flight.fly(plan, 1, i + 1))
+  ideal = flight.fly(plan.ideal(), 1, 1)
+  var rows = List<List<Text>>()
+  for phase in 0..=plan.phases.size {
+    burns = flights.filter_map(flown => plain_burn_kg(plan, flown, phase)).sorted_by(kg => kg)
+    if burns.is_empty() { continue }
+    ideal_burn = plain_burn_kg(plan, ideal, phase).map(kg => fixed(kg, 2)) else "-"
+    rows.push(plain_columns(burns.map(kg => fixed(kg, 2))) + [ideal_burn])
+  }
+
+  reserve_kg = plan.lander.reserve_kg
+  left_kg =
+    flights.filter(flown => has_landed(plan, flown)).map(flown => flown.ending.truth.fuel_kg)
+  var margins = left_kg.sorted_by(kg => -kg).map(kg => fixed(kg - reserve_kg, 2))
+  margins.grow_to(20, "failed")
+  ideal_margin = if has_landed(plan, ideal) {
+    fixed(ideal.ending.truth.fuel_kg - reserve_kg, 2)
+  } else {
+    "failed"
+  }
+
+  rows.push(plain_columns(margins) + [ideal_margin])
+
+  report = run(plan, 1, 20)
+  shown = report.lines()
+    .filter(line => line.starts_with("  burned in") or line.starts_with("  margin over"))
+  expect shown.map(line => cells(line, "").last_items(6).join(" "))
+    == rows.map(row => row.join(" "))
 }

@@ -150,6 +150,17 @@ pub fn invented(seed: Int) -> Mission {
   )
 }
 
+// An invented mission with one clear site, and errors that often lose some of its trials.
+pub fn invented_with_errors(seed: Int) -> Mission {
+  var plan = invented(seed).without_hazards()
+  plan.sites.truncate(1)
+  plan.errors.thrust_percent = 20.0
+  plan.errors.specific_impulse_percent = 20.0
+  plan.errors.start_position_m = 20.0
+  plan.errors.start_velocity_m_s = 2.0
+  plan
+}
+
 // The rest of the report's first line that begins with this label, split into words.
 pub fn cells(report: Str, label: Str) -> List<Text> {
   for line in report.lines() {

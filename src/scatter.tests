@@ -1,17 +1,13 @@
 import vectors { vec2 }
-import ./outcome { Outcome, Touchdown, Verdict }
+import ./outcome { Outcome, Touchdown }
 import ./samples { cells }
 
 fn landing(site: Int, x: F64, y: F64, outcome: Outcome = :safe) -> Trial {
   var trial = campaign.fly_trial(samples.perfect(), 1, 1)
   touchdown = trial.verdict.touchdown else panic("it lands")
-  trial.verdict = Verdict {
-    outcome,
-    site,
-    touchdown: Touchdown { ..touchdown, offset_m: vec2(x, y) },
-    margin_kg: 0.0,
-  }
-
+  trial.verdict.outcome = outcome
+  trial.verdict.site = site
+  trial.verdict.touchdown = Touchdown { ..touchdown, offset_m: vec2(x, y) }
   trial
 }
 
