@@ -17,6 +17,7 @@
 5. A trial is called a safe landing only if it was one: slow enough, on its site, clear of hazards, and with the reserve intact.
 6. The same mission and seed give the same report, and a replay shows the very flight that was counted.
 7. No diversion is accepted if its own leg, or any phase after it, is predicted to leave the throttle range.
+8. A lost trial stays in the totals, and never ranks better on fuel margin than one that landed.
 
 ## Other rules
 - The engine burns from the start until touchdown or an empty tank. It can't be switched off to coast.

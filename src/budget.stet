@@ -3,7 +3,7 @@ import parallel
 import ./briefing { Briefing }
 import ./campaign { TrialNumber }
 import ./flight
-import ./layout { columns, fixed }
+import ./layout { columns, fixed, fuel_cell }
 import ./mission { Errors, Mission }
 import ./outcome { Verdict }
 import ./spread
@@ -42,11 +42,24 @@ fn only(source: Source, all: Errors) -> Errors {
 
 // What every row shares. The navigation filter stays tuned for all of the mission's errors. If it
 // were told that the other sensors are perfect, it would ignore the faulty one, and hide its cost.
-data Study { briefing: Briefing, seed: Int, count: TrialNumber, ideal_margin_kg: F64 }
+data Study { briefing: Briefing, seed: Int, count: TrialNumber, ideal: Verdict }
 
 fn high_end(values: [F64], places: Int) -> Text {
   if values.is_empty() { return "-" }
   fixed(spread.percentile(values.sorted_by(value => value), 95), places)
+}
+
+// The mean, 95% and worst extra fuel. A lost trial ranks worst, and is left out of the mean.
+fn extra_fuel_cells(ideal: Verdict, verdicts: [Verdict]) -> (Text, Text, Text) {
+  if ideal.outcome.is_lost { return ("-", "-", "-") }
+  extra_kg = verdicts.map(verdict => ideal.ranked_margin_kg() - verdict.ranked_margin_kg())
+  landed_kg = extra_kg.filter(kg => kg.is_finite())
+  ranked_kg = extra_kg.sorted_by(kg => kg)
+  (
+    if landed_kg.is_empty() { "-" } else { fixed(spread.mean(landed_kg), 2) },
+    fuel_cell(spread.percentile(ranked_kg, 95)),
+    fuel_cell(spread.percentile(ranked_kg, 100)),
+  )
 }
 
 fn Study.verdict(self, plan: Mission, number: Int) -> Verdict {
@@ -72,13 +85,13 @@ fn Study.row(self, label: Str, plan: Mission) -> List<Text> {
   claim never uses flight.fly_briefed except [Study.verdicts]
 
   verdicts = @verdicts(plan)
-  extra_kg = verdicts.map(verdict => @ideal_margin_kg - verdict.ranked_margin_kg())
+  (mean_extra, high_extra, worst_extra) = extra_fuel_cells(@ideal, verdicts)
   touchdowns = verdicts.filter_map(verdict => verdict.touchdown)
   [
     "{label}",
-    fixed(spread.mean(extra_kg), 2),
-    high_end(extra_kg, 2),
-    fixed(extra_kg.max() else panic("there's at least one trial"), 2),
+    mean_extra,
+    high_extra,
+    worst_extra,
     high_end(touchdowns.map(it => it.offset_m.length()), 1),
     high_end(touchdowns.map(it => it.sink_m_s), 2),
     verdicts.count(verdict => verdict.outcome is not :safe).with_commas(),
@@ -91,7 +104,7 @@ pub fn budget(plan: Mission, seed: Int, count: TrialNumber) -> Text uses nothing
   claim never uses flight.fly_briefed except [Study.row, flight.fly]
 
   ideal = outcome.judge(plan, flight.fly(plan.ideal(), seed, 1).ending)
-  study = Study { briefing: Briefing(plan), seed, count, ideal_margin_kg: ideal.ranked_margin_kg() }
+  study = Study { briefing: Briefing(plan), seed, count, ideal }
   var rows: List<List<Text>> = [
     ["", "mean", "95%", "worst", "95%", "95%", "trials"],
     ["", "extra kg", "extra kg", "extra kg", "miss, m", "sink, m/s", "not safe"],
@@ -109,9 +122,15 @@ pub fn budget(plan: Mission, seed: Int, count: TrialNumber) -> Text uses nothing
     rows.push(study.row("all errors and hazards", plan))
   }
 
+  margin = if ideal.outcome.is_lost {
+    ""
+  } else {
+    " (margin {fixed(ideal.ranked_margin_kg(), 2)} kg)"
+  }
+
   """
     {plan.name}: {count.with_noun("trial", "trials")} of seed {seed} for each row
-    Extra fuel is beyond the flight with no errors, which {ideal.outcome.label} (margin {fixed(ideal.ranked_margin_kg(), 2)} kg).
+    Extra fuel is beyond the flight with no errors, which {ideal.outcome.label}{margin}.
 
     {columns(rows, [0])}
     """

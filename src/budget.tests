@@ -101,3 +101,10 @@ test "for any mission, extra fuel is measured only between flights that landed" 
 
   expect cells(budget(plan, 1, 20), "all errors")[..3] == expected
 }
+
+test "a row whose trials are all lost has no mean" {
+  plan = samples.uneven_engine()
+  ideal = outcome.judge(plan, flight.fly(plan.ideal(), 14, 1).ending)
+  crash = outcome.judge(plan, flight.fly(plan, 14, 3).ending)
+  expect extra_fuel_cells(ideal, [crash, crash]) == ("-", "failed", "failed")
+}

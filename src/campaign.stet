@@ -13,7 +13,9 @@ pub type TrialNumber = Int where 1 <= it <= 1_000_000
 pub data Trial {
   number: Int,
   verdict: Verdict,
-  burned_kg: List<F64?>,  // by phase, with the final descent last, or none if it wasn't flown
+  // By phase, with the final descent last. It's none for a phase that wasn't flown, or that a lost
+  // flight didn't finish.
+  burned_kg: List<F64?>,
   has_diverted: Bool,
   // It saw a hazard at its last target, and no diversion was accepted.
   was_left_at_unsafe_site: Bool,
@@ -31,6 +33,19 @@ fn burned_by_phase(plan: Mission, flown: Flight) -> List<F64?> {
   burned_kg
 }
 
+// Leaves out the phase in which a lost flight ended or ran dry, and any later one.
+fn burned_before_loss(plan: Mission, flown: Flight) -> List<F64?> {
+  var burned_kg = burned_by_phase(plan, flown)
+
+  // The phases needn't be in order, since a diversion from the final descent goes back by one.
+  for sample in reverse flown.samples {
+    for phase in sample.on_board.leg.phase..burned_kg.size { burned_kg[phase] = none }
+    if sample.truth.fuel_kg > 0.0 { break }
+  }
+
+  burned_kg
+}
+
 fn last_chances(plan: Mission, approach: Flight) -> List<LastChance?> {
   briefing = Briefing(plan)
   List.filled_by(plan.sites.size - 1, i => window.last_chance(briefing, approach, i + 1))
@@ -43,12 +58,17 @@ pub fn fly_trial(plan: Mission, seed: Int, number: Int) -> Trial {
   claim identical(result.verdict, outcome.judge(plan, flight.fly(plan, seed, number).ending))
 
   flown = flight.fly(plan, seed, number)
+  verdict = outcome.judge(plan, flown.ending)
   has_diverted = flown.log.any(entry => entry.happening is :asked_to_divert(:accepted(_)))
 
   Trial {
     number,
-    verdict: outcome.judge(plan, flown.ending),
-    burned_kg: burned_by_phase(plan, flown),
+    verdict,
+    burned_kg: if verdict.outcome.is_lost {
+      burned_before_loss(plan, flown)
+    } else {
+      burned_by_phase(plan, flown)
+    },
     has_diverted,
     was_left_at_unsafe_site: flown.log.any(
       entry => entry.happening == :saw_hazard(flown.ending.site)

@@ -23,7 +23,38 @@ test "the first of equally bad trials is the worst" {
 }
 
 test "the phases account for all the fuel that was burned" {
-  trial = fly_trial(risky(), 1, each(1..=6))
-  burned_kg = trial.burned_kg.sum(kg => kg else 0.0)
-  expect (burned_kg + trial.verdict.ranked_margin_kg() + 25.0).is_near(965.0, 1e-6)
+  flown = flight.fly(risky(), 1, each(1..=6))
+  burned_kg = burned_by_phase(risky(), flown).sum(kg => kg else 0.0)
+  expect (burned_kg + flown.ending.truth.fuel_kg).is_near(965.0, 1e-6)
+}
+
+fn figure_count(burned_kg: [F64?]) -> Int { burned_kg.count(kg => kg is not none) }
+
+test "a phase is left out if the tank runs dry in its last second, but not in the one after" {
+  var plan = samples.perfect()
+  plan.start = plan.phases[3].to
+  plan.phases = plan.phases[4..]  // Its hover takes 9.28 kg, at 0.42 kg a second.
+  plan.lander.reserve_kg = 0.0
+  plan.lander.fuel_kg = 9.2
+  expect figure_count(fly_trial(plan, 1, 1).burned_kg) == 0
+  plan.lander.fuel_kg = 9.4
+  expect figure_count(fly_trial(plan, 1, 1).burned_kg) == 1
+}
+
+test "a lander that runs dry and still lands softly keeps all its figures" {
+  var plan = samples.perfect()
+  plan.start = plan.phases[4].to
+  plan.phases = plan.phases[5..]
+  plan.lander.fuel_kg = 27.3
+  trial = fly_trial(plan, 1, 1)
+  expect trial.verdict.outcome == :into_reserve and trial.verdict.ranked_margin_kg() == -25.0
+  expect figure_count(trial.burned_kg) == 2
+}
+
+test "a flight that's lost on its way back up from the final descent has no figure for either" {
+  plan = samples.with_crater(samples.perfect(), 0, 9.5)
+  var flown = flight.fly(plan, 1, 1)
+  flown.samples.truncate(1052)
+  expect flown.samples[1048..].map(sample => sample.on_board.leg.phase) == [5, 6, 5, 5]
+  expect burned_before_loss(plan, flown) == burned_by_phase(plan, flown)[..5] + [none, none]
 }

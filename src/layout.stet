@@ -4,6 +4,11 @@ import unicode { Align }
 // Adding zero turns the -0 that's left of a tiny negative number into 0.
 pub fn fixed(value: F64, places: Int) -> Text { (value.round_to(places) + 0.0).to_fixed(places) }
 
+// An infinity stands for a lost trial.
+pub fn fuel_cell(kg: F64) -> Text {
+  if kg.is_finite() { fixed(kg, 2) } else { "failed" }
+}
+
 // A share that isn't all or nothing is never rounded to look as if it were.
 pub fn percent(part: Int, whole: Int) -> Text {
   require 0 <= part <= whole, whole > 0

@@ -4,15 +4,15 @@ import ./flight { Ending }
 import ./mission { Lander, Mission }
 import ./moon
 
-pub table Outcome | severity: Int | label: Str {
-  safe            | 0             | "landed safely"
-  into_reserve    | 1             | "landed, but used the reserve"
-  off_site        | 2             | "landed outside the site"
-  on_hazard       | 3             | "landed on a hazard"
-  underground     | 4             | "started below the ground"
-  crashed         | 5             | "crashed under power"
-  out_of_fuel     | 5             | "ran out of fuel and crashed"
-  never_landed    | 6             | "never reached the ground"
+pub table Outcome | severity: Int | is_lost: Bool | label: Str {
+  safe            | 0             | false         | "landed safely"
+  into_reserve    | 1             | false         | "landed, but used the reserve"
+  off_site        | 2             | false         | "landed outside the site"
+  on_hazard       | 3             | false         | "landed on a hazard"
+  underground     | 4             | true          | "started below the ground"
+  crashed         | 5             | true          | "crashed under power"
+  out_of_fuel     | 5             | true          | "ran out of fuel and crashed"
+  never_landed    | 6             | true          | "never reached the ground"
 }
 
 pub data Touchdown {
@@ -69,8 +69,10 @@ pub type Verdict {
   margin_kg: F64,
 }
 
-// The margin by which the reports rank a trial.
-pub fn Verdict.ranked_margin_kg(self) -> F64 { @margin_kg }
+// The margin by which the reports rank a trial. A lost one is below any other.
+pub fn Verdict.ranked_margin_kg(self) -> F64 {
+  if @outcome.is_lost { -F64.infinity() } else { @margin_kg }
+}
 
 spec fn is_soft_landing(lander: Lander, ending: Ending) -> Bool {
   ending.finish == :touched_down
@@ -82,6 +84,7 @@ spec fn is_soft_landing(lander: Lander, ending: Ending) -> Bool {
 pub proof fn losing_a_lander_saves_no_fuel(plan: Mission, landed: Ending, lost: Ending) {
   require is_soft_landing(plan.lander, landed), not is_soft_landing(plan.lander, lost)
   require landed.truth.fuel_kg >= 0.0
+  require judge(plan, landed) returns _, judge(plan, lost) returns _
 
   claim judge(plan, lost).ranked_margin_kg() < judge(plan, landed).ranked_margin_kg()
   claim judge(plan, landed).ranked_margin_kg() == landed.truth.fuel_kg - plan.lander.reserve_kg

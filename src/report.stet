@@ -1,6 +1,6 @@
 // The report on a run of many trials.
 import ./campaign { Trial, TrialNumber }
-import ./layout { columns, fixed, percent }
+import ./layout { columns, fixed, fuel_cell, percent }
 import ./mission { Mission }
 import ./outcome { Outcome }
 import ./replay
@@ -73,14 +73,9 @@ fn fuel_section(plan: Mission, trials: [Trial], ideal: Trial) -> Text {
     )
   }
 
-  rows.push(
-    spread_row(
-      "margin over the reserve",
-      trials.map(trial => trial.verdict.ranked_margin_kg()),
-      :low,
-      2,
-    ) + [fixed(ideal.verdict.ranked_margin_kg(), 2)]
-  )
+  margins_kg = spread.best_to_worst(trials.map(trial => trial.verdict.ranked_margin_kg()), :low)
+    + [ideal.verdict.ranked_margin_kg()]
+  rows.push(["margin over the reserve"] + margins_kg.map(fuel_cell))
   "Fuel, in kg, of {plan.lander.fuel_kg} with a reserve of {plan.lander.reserve_kg}\n"
     + columns(rows, [0])
 }

@@ -17,7 +17,7 @@ test "the report's totals and extremes are those of the trials flown one at a ti
   expect hardest > 2.0 and cells(report, "sink, m/s")[4..] == [hardest.to_fixed(2), "2.00"]
   widest = endings.map(ending => ending.truth.state.position.length()).max() else panic("it flew")
   expect cells(report, "miss, m")[4] == widest.to_fixed(1)
-  expect cells(report, "margin over the reserve")[4..] == ["-25.00", "17.21"]
+  expect cells(report, "margin over the reserve")[4..] == ["failed", "17.21"]
 }
 
 test "the report ends with the replay of the fastest crash" {
@@ -104,6 +104,7 @@ test "trials that start below the ground are counted, but not among the touchdow
   expect 0 < buried < 9 and cells(report, "started below the ground")[0] == "{buried}"
   expect cells(report, "Touchdown, in the")[0] == "{10 - buried}"
     and cells(report, "total") == ["10"]
+  expect cells(report, "margin over the reserve")[4] == "failed" and not report.contains("940.00")
 }
 
 test "a crash with fuel in its tank has the worst margin, and no figure for its last phase" {
