@@ -196,3 +196,9 @@ test "for any mission, the fuel table gives a lost trial no credit for what it d
   expect shown.map(line => cells(line, "").last_items(6).join(" "))
     == rows.map(row => row.join(" "))
 }
+
+const example_report: Str = embed "golden/example-20-trials.txt"
+
+test "the example's whole report is as it was recorded" {
+  expect run(samples.example(), 1, 20) == example_report
+}
