@@ -1,13 +1,7 @@
 # Notes
 
 ## Open questions
-- SPEC.md doesn't say what a lander does when its site is unsafe and no diversion is affordable. Here it carries on to that site, and keeps asking once a second.
-- SPEC.md doesn't say whether a soft landing that has eaten into the reserve is a success. Here it's an outcome of its own, and isn't counted as a safe landing.
-- SPEC.md doesn't mention attitude. Here there's no limit on tilt or on how fast the lander turns, which flatters very late diversions.
-- SPEC.md doesn't say how good a diversion's predicted fuel has to be, and it has no allowance for its own error. So a diversion that's accepted right at the reserve can use a little of it, even with no errors. Should it have to leave a margin beyond the reserve? Here it doesn't.
 - The prediction doesn't look at the touchdown speed, or hold the phases after a diversion to the floor. So a diversion can still end in a hard landing, if the last gate sinks faster than the legs can take and leaves little room to brake. Of about 40,000 invented landers that diverted with no errors, 10 crashed that would otherwise have landed softly, at up to 5.55 m/s against a limit of 5. Should such a diversion be refused too? Here it isn't.
-- SPEC.md doesn't say whether sites may overlap, or lie under one hazard. Here they may, and a hazard rules out each site that it reaches into, even a large one whose center is clear.
-- SPEC.md doesn't say what becomes of a trial whose start error puts it below the ground. Here it's a failure of its own kind. Should such a mission be refused instead?
 
 ## Rules that must always hold
 1. Guidance knows only what the sensors have told it. It never sees the true state, or a hazard that the camera hasn't seen.
@@ -21,15 +15,20 @@
 
 ## Other rules
 - The engine burns from the start until touchdown or an empty tank. It can't be switched off to coast.
+- Tilt and turning have no limit, for now.
 - Guidance never plans over less than 4 s. It flies the last 4 s before a gate on its latest path, and meets the gate of a shorter phase only loosely.
 - A phase ends on time, whether or not its gate was reached.
-- The hazard camera is read once a second, from 1 s on, so no diversion or last chance comes sooner. One hazard seen rules out its whole site for the rest of the flight, and any other site that it reaches into.
+- The hazard camera is read once a second, from 1 s on, so no diversion or last chance comes sooner. One hazard seen rules out its whole site for the rest of the flight, and any other site that it reaches into, even a large one whose center is clear. Sites may overlap.
 - A diversion flies to the gate of this phase or the next, above the new site, and never arrives sooner than the plan would have, or more than an hour later. From the final descent it goes back up to the last gate. Its fuel is counted in the phase whose gate it flies to.
 - A route that fails the check on the throttle range doesn't hide another gate or site that passes. A slower leg isn't tried just to lighten the lander for a later phase. The final descent isn't held to that check, but to the next rule.
 - A diversion is refused, as having no path, if the lander wouldn't then come down. That's when its lowest throttle exceeds its weight and slows it below 0.2 m/s in the final descent, or that descent is still unsteady after ten minutes.
+- A diversion's predicted fuel needs no allowance beyond the reserve. So one that's accepted right at the reserve can use a little of it, even with no errors.
+- With no affordable diversion, the lander carries on to its site, and keeps asking once a second.
 - The site that leaves the most fuel is chosen, and the first listed wins a tie.
 - The first of these that applies is the outcome: never reached the ground, crashed (out of fuel, or under power), started below the ground, on a hazard, outside the site, used the reserve, safe. A value that's exactly at its limit passes.
-- A trial whose start error puts it below the ground isn't flown. It stays in the totals as a failure, and has no touchdown.
+- A landing that uses the reserve isn't safe. It isn't lost either, even if its tank is empty.
+- A trial whose start error puts it below the ground isn't flown, and its mission isn't refused. It stays in the totals as a failure, and has no touchdown.
+- A flight that's lost on its way back up from the final descent has no "burned in" figure for the last phase or the final descent.
 - A flight is given up two hours after its phases were due to end, or once it's 2,000 km to one side of the track.
 - The worst trial is the one whose outcome comes first in that order. Then it's the fastest crash, the widest miss of a site, or else the least fuel, and then the lowest number.
 - A trial's errors depend on the seed and its number, and not on the number of trials, the hazards or the size of the other errors.
