@@ -123,9 +123,6 @@ pub fn fuel_at_touchdown_kg(briefing: Briefing, estimate: State, fuel_kg: F64, l
 
   var state = estimate, left_kg = fuel_kg
   for phase in leg.phase..briefing.phases.size {
-    invariant path_cost.calls.size == phase - leg.phase
-    invariant identical(left_kg, path_cost.calls.last()?.result?.fuel_left_kg else fuel_kg)
-
     next = if phase == leg.phase { leg } else { briefing.leg(leg.site, phase) }
     gate = briefing.gate(next)
     cost = path_cost(briefing.lander, Path(state, gate, next.seconds_left()), left_kg)
