@@ -93,7 +93,7 @@ pub fn fly_briefed(plan: Mission, briefing: Briefing, seed: Int, trial: Int) -> 
 
   // The same goes for the site that it's judged against, and the decisions that are reported.
   claim isolated_pilot(briefing, World.measure.calls) is some(alone)
-    and result.ending.site == alone.leg.site
+    and result.ending.site == alone.helm.leg.site
     and identical(result.log, alone.log)
 
   // The camera reports a site only when the lander is truly low enough to see a hazard in it.
@@ -129,7 +129,7 @@ pub fn fly_briefed(plan: Mission, briefing: Briefing, seed: Int, trial: Int) -> 
   for tick in 0..tick_limit {
     invariant isolated_pilot(briefing, World.measure.calls) is some(alone)
       and (is_on_ground or identical(alone, pilot))
-      and pilot.leg == alone.leg
+      and pilot.helm.leg == alone.helm.leg
       and identical(pilot.log, alone.log)
 
     if is_on_ground or now.state.position.y.abs() > moon.corridor_m { break }
@@ -162,6 +162,6 @@ pub fn fly_briefed(plan: Mission, briefing: Briefing, seed: Int, trial: Int) -> 
   Flight {
     samples,
     log: pilot.log,
-    ending: Ending { truth: now, finish, site: pilot.leg.site, hazard },
+    ending: Ending { truth: now, finish, site: pilot.helm.leg.site, hazard },
   }
 }

@@ -118,9 +118,9 @@ fn fly_tick(edit pilot: Pilot, edit world: World, unsafe_sites: [Int], gauge_err
 test "a pilot that was refused keeps asking, even once the hazard is out of sight" {
   var (pilot, world) = flown_for(samples.perfect(), 980)
   for _ in 0..4 { fly_tick(edit pilot, edit world, [0], -30.0) }
-  expect pilot.leg.site == 0 and pilot.log[1].happening is :asked_to_divert(:too_costly(_))
+  expect pilot.helm.leg.site == 0 and pilot.log[1].happening is :asked_to_divert(:too_costly(_))
   for _ in 0..4 { fly_tick(edit pilot, edit world, [], 0.0) }
-  expect pilot.leg.site == 1
+  expect pilot.helm.leg.site == 1
 }
 
 test "a wide hazard that's right under the lander is seen, though its center is out of range" {
