@@ -1,5 +1,5 @@
 // What the software on board is told before the flight, and where it is in that plan.
-import ./mission { Errors, Lander, Mission, Phases, Positive }
+import ./mission { Errors, Lander, Mission, Phases, Positive, Tilt }
 import ./moon { State, Vector }
 
 pub data Briefing {
@@ -45,3 +45,8 @@ pub fn Leg.seconds_left(self) -> F64 { F64(@ticks_left) * moon.tick_s }
 
 // Where a leg ends. The final descent has no gate.
 pub fn Briefing.gate(self, leg: Leg) -> State { @phases[leg.phase].to.state(@sites[leg.site]) }
+
+// The final descent has the last phase's limit.
+pub fn Briefing.max_tilt_deg(self, leg: Leg) -> Tilt? {
+  @phases[if @is_final(leg) { leg.phase - 1 } else { leg.phase }].max_tilt_deg
+}

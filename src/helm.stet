@@ -1,5 +1,6 @@
 // Flies one leg after another, by turning an estimate into a command in each tick.
 import vectors { vec3 }
+import ./attitude
 import ./briefing { Briefing, Leg }
 import ./engine
 import ./guidance { Path }
@@ -32,12 +33,13 @@ pub fn Helm.count_tick(edit self, briefing: Briefing) {
 pub fn Helm.steer(edit self, briefing: Briefing, estimate: State, fuel_kg: F64) -> Command {
   claim @leg == old @leg
 
-  push = if briefing.is_final(@leg) {
+  wanted = if briefing.is_final(@leg) {
     @push_to_ground(briefing, estimate)
   } else {
     @push_to_gate(briefing, estimate)
   }
 
+  push = attitude.limit_tilt(wanted, briefing.max_tilt_deg(@leg))
   lander = briefing.lander
   Command {
     thrust_n: engine.limit_thrust(lander.throttle, push.length() * (lander.dry_kg + fuel_kg)),

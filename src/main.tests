@@ -62,3 +62,26 @@ test "a reader that goes away ends the tool quietly" with scenarios {
     expect process.wait_for_exit(1m) == 141
   })
 }
+
+// Runs a command on golden/NAME.json, and expects golden/NAME.txt.
+fn expect_golden(name: Str, arguments: Str) {
+  with_tool(() => {
+    write_file("m.json", samples.golden("{name}.json"))
+    expect run_command(arguments) == CommandResult { stdout: samples.golden("{name}.txt") }
+  })
+}
+
+test "a lander keeps to each phase's tilt limit, even if it then misses its gates" with scenarios {
+  expect_golden("held-upright", "replay m.json 1 --every 3")
+}
+
+test "a tilt limit of 90 degrees is a wrong mission" with scenarios {
+  with_tool(() => {
+    write_file(
+      "m.json",
+      samples.golden("held-upright.json").replace(`"max_tilt_deg": 25`, `"max_tilt_deg": 90`),
+    )
+    expect run_command("run m.json")
+      == refusal(`m.json: "phases[0].max_tilt_deg": must be from 1 to 89`)
+  })
+}

@@ -9,6 +9,7 @@ pub type Positive = F64 where 0.001 <= it <= 1e7, "must be from 0.001 to 10,000,
 pub type Offset = F64 where -5e6 <= it <= 5e6, "must be within 5,000 km"
 pub type Crossrange = F64 where -5e5 <= it <= 5e5, "must be within 500 km"
 pub type Speed = F64 where -5000.0 <= it <= 5000.0, "must be within 5,000 m/s"
+pub type Tilt = F64 where 1.0 <= it <= 89.0, "must be from 1 to 89"
 pub type Seconds = Int where 1 <= it <= 7200
 pub type Name = Text where is_name(it), "must be one line of text, and not blank"
 
@@ -49,7 +50,7 @@ pub fn Gate.state(self, site: Vector) -> State {
 }
 
 // A hover is a phase that ends at the gate where it began.
-pub data Phase { name: Name, seconds: Seconds, to: Gate }
+pub data Phase { name: Name, seconds: Seconds, to: Gate, max_tilt_deg: Tilt? = none }
 
 pub type Phases = List<Phase>
   where ends_over_site(it), "must end directly above the site, with no forward speed"

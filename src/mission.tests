@@ -44,3 +44,10 @@ test "a name can't hide in a report, or break its lines" {
   expect complaint(`"Bela"`, each(`" "`, `"a\nb"`, `"\u001b[2J"`))
     == `"sites[1].name": must be one line of text, and not blank`
 }
+
+test "a phase's tilt limit is from 1 to 89 degrees" {
+  part = `"seconds": 12`
+  expect complaint(part, part + `, "max_tilt_deg": ` + each("1", "89")) == "nothing"
+  expect complaint(part, part + `, "max_tilt_deg": ` + each("0.99", "89.01"))
+    == `"phases[2].max_tilt_deg": must be from 1 to 89`
+}

@@ -1,4 +1,5 @@
 // Shows one flight as a timeline.
+import ./attitude
 import ./diversion { Route }
 import ./flight { Flight, Sample }
 import ./layout { columns, fixed }
@@ -61,7 +62,7 @@ fn motion_cells(plan: Mission, seconds: Text, state: State, site: Int) -> List<T
 
 fn row(plan: Mission, sample: Sample, events: [Text]) -> List<Text> {
   truth = sample.truth
-  tilt = sample.direction.xy().length().atan2(sample.direction.z).to_degrees()
+  tilt = attitude.tilt_deg(sample.direction)
   (actual, believed) = (truth.state.position, sample.on_board.estimate.position)
   error_m = moon.ground_offset(actual, believed).length().hypot(believed.z - actual.z)
   var cells = motion_cells(plan, fixed(truth.seconds, 0), truth.state, sample.on_board.leg.site)
