@@ -1,7 +1,12 @@
 // Which way the lander points, in the local axes.
-import vectors { Vec3 }
-import ./mission { Tilt }
+import vectors { Vec3, vec3 }
+import ./mission { Tilt, TurnRate }
 import ./moon { Vector }
+
+pub const upright = vec3(0.0, 0.0, 1.0)
+
+// The engine burns even when no push is wanted, so it has to point somewhere.
+pub fn along(push: Vector) -> Vector { push.normalize() else upright }
 
 // The angle from upright. It's rounded, or else a lander that's held at a limit would measure a
 // hair beyond it about half of the time.
@@ -16,4 +21,17 @@ pub fn limit_tilt(push: Vector, max_tilt_deg: Tilt?) -> Vector {
   if not (push.z > 0.0) { return Vec3.zero() }
   (sideways, allowed) = (push.xy().length(), push.z * limit_deg.to_radians().tan())
   if sideways > allowed { Vec3.of(push.xy() * (allowed / sideways), push.z) } else { push }
+}
+
+// The direction after a tick of turning the shortest way from one unit vector toward another.
+pub fn turn(from: Vector, toward: Vector, max_turn_deg_s: TurnRate?) -> Vector {
+  rate_deg_s = max_turn_deg_s else return toward
+  step = (rate_deg_s * moon.tick_s).to_radians()
+  if from.dot(toward) >= step.cos() { return toward }
+
+  // If the two are opposite, any way round will do.
+  side = from.cross(toward).cross(from).normalize()
+    else from.unit_perpendicular()
+    else panic("a direction is a unit vector")
+  along(from * step.cos() + side * step.sin())
 }

@@ -1,4 +1,4 @@
-import vectors { vec3 }
+import ./samples { degrees_between }
 
 // With so few values, equal and opposite directions come up often.
 type Part = Int where -3 <= it <= 3
@@ -23,4 +23,20 @@ test "a limited push leans as far as was wanted, or else exactly to the limit" (
   }
 
   expect limit_tilt(wanted, none) == wanted
+}
+
+test "a turn goes the shortest way, as far as a tick allows" (one: [Part; 3], other: [Part; 3]) {
+  from = along(vector(one))
+  for toward in [along(vector(other)), -from, along(vector(other) * 1e-15 - from)] {
+    for rate_deg_s in [0.1, 10.0, 400.0, 720.0] {
+      whole_deg = degrees_between(from, toward)
+      step_deg = min(rate_deg_s / 4.0, whole_deg)
+      turned = turn(from, toward, TurnRate(rate_deg_s))
+      expect turned.length().is_near(1.0, 1e-12)
+      expect degrees_between(from, turned).is_near(step_deg, 1e-9)
+      expect degrees_between(turned, toward).is_near(whole_deg - step_deg, 1e-9)
+    }
+
+    expect turn(from, toward, none) == toward
+  }
 }

@@ -1,5 +1,4 @@
 // Flies one leg after another, by turning an estimate into a command in each tick.
-import vectors { vec3 }
 import ./attitude
 import ./briefing { Briefing, Leg }
 import ./engine
@@ -13,10 +12,16 @@ data Planned { path: Path, seconds_left: F64 }
 
 pub type Helm {
   pub readonly leg: Leg,
-  planned: Planned? = none,  // for this leg
+  pub readonly direction: Vector,  // the way that the lander points now
+  planned: Planned? = none,        // for this leg
 }
 
-pub fn Helm.new(leg: Leg) -> Helm { Helm { leg } }
+// The lander begins its flight already pointing along its first push.
+pub fn Helm.at_start(briefing: Briefing) -> Helm {
+  var helm = Helm { leg: briefing.leg(0, 0), direction: attitude.upright }
+  helm.direction = attitude.along(helm.replan(briefing, briefing.start))
+  helm
+}
 
 pub fn Helm.begin(edit self, leg: Leg) {
   @leg = leg
@@ -33,19 +38,28 @@ pub fn Helm.count_tick(edit self, briefing: Briefing) {
 pub fn Helm.steer(edit self, briefing: Briefing, estimate: State, fuel_kg: F64) -> Command {
   claim @leg == old @leg
 
+  lander = briefing.lander
+  push = @replan(briefing, estimate)
+  aim = attitude.along(push)
+  @direction = attitude.turn(@direction, aim, lander.max_turn_deg_s)
+
+  // Until the turn is done, only a part of the push lies along the engine.
+  push_m_s2 = if @direction == aim { push.length() } else { push.dot(@direction) }
+  Command {
+    thrust_n: engine.limit_thrust(lander.throttle, push_m_s2 * (lander.dry_kg + fuel_kg)),
+    direction: @direction,
+  }
+}
+
+// Returns the push that guidance wants, within this phase's tilt limit.
+fn Helm.replan(edit self, briefing: Briefing, estimate: State) -> Vector {
   wanted = if briefing.is_final(@leg) {
     @push_to_ground(briefing, estimate)
   } else {
     @push_to_gate(briefing, estimate)
   }
 
-  push = attitude.limit_tilt(wanted, briefing.max_tilt_deg(@leg))
-  lander = briefing.lander
-  Command {
-    thrust_n: engine.limit_thrust(lander.throttle, push.length() * (lander.dry_kg + fuel_kg)),
-    // The engine burns even when no push is wanted, so it has to point somewhere.
-    direction: push.normalize() else vec3(0.0, 0.0, 1.0),
-  }
+  attitude.limit_tilt(wanted, briefing.max_tilt_deg(@leg))
 }
 
 fn Helm.push_to_gate(edit self, briefing: Briefing, estimate: State) -> Vector {

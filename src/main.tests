@@ -85,3 +85,7 @@ test "a tilt limit of 90 degrees is a wrong mission" with scenarios {
       == refusal(`m.json: "phases[0].max_tilt_deg": must be from 1 to 89`)
   })
 }
+
+test "a lander that turns slowly overshoots, and comes back" with scenarios {
+  expect_golden("slow-turn", "replay m.json 1 --every 2")
+}

@@ -10,6 +10,7 @@ pub type Offset = F64 where -5e6 <= it <= 5e6, "must be within 5,000 km"
 pub type Crossrange = F64 where -5e5 <= it <= 5e5, "must be within 500 km"
 pub type Speed = F64 where -5000.0 <= it <= 5000.0, "must be within 5,000 m/s"
 pub type Tilt = F64 where 1.0 <= it <= 89.0, "must be from 1 to 89"
+pub type TurnRate = F64 where 0.1 <= it <= 720.0, "must be from 0.1 to 720"
 pub type Seconds = Int where 1 <= it <= 7200
 pub type Name = Text where is_name(it), "must be one line of text, and not blank"
 
@@ -28,6 +29,8 @@ pub data Lander {
   // The hardest touchdown that the legs can take.
   max_sink_m_s: Positive,
   max_ground_speed_m_s: Positive,
+  // How fast it can swing its engine round.
+  max_turn_deg_s: TurnRate? = none,
 } where reserve_kg <= fuel_kg, "reserve_kg is more than fuel_kg"
 
 const standard_gravity = 9.80665

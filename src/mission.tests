@@ -51,3 +51,10 @@ test "a phase's tilt limit is from 1 to 89 degrees" {
   expect complaint(part, part + `, "max_tilt_deg": ` + each("0.99", "89.01"))
     == `"phases[2].max_tilt_deg": must be from 1 to 89`
 }
+
+test "a turn limit is from 0.1 to 720 degrees a second" {
+  part = `"dry_kg": 785`
+  expect complaint(part, part + `, "max_turn_deg_s": ` + each("0.1", "720")) == "nothing"
+  expect complaint(part, part + `, "max_turn_deg_s": ` + each("0.09", "720.01"))
+    == `"lander.max_turn_deg_s": must be from 0.1 to 720`
+}

@@ -35,7 +35,7 @@ pub type Pilot {
 
 pub fn Pilot.new(take briefing: Briefing) -> Pilot {
   Pilot {
-    helm: Helm(briefing.leg(0, 0)),
+    helm: Helm.at_start(briefing),
     fuel_kg: briefing.lander.fuel_kg,
     navigator: Navigator(briefing.start, briefing.errors),
     briefing,

@@ -1,6 +1,7 @@
-// Missions for the tests to fly, and a helper for reading reports.
+// Missions for the tests to fly, and helpers for reading the results.
 import random { Rng }
 import ./mission { Amount, Gate, Hazard, Lander, Mission, Offset, Phase, Positive, Site, Speed }
+import ./moon { Vector }
 
 pub const example_json: Str = embed "../examples/kalpana.json"
 
@@ -169,6 +170,28 @@ pub fn invented_with_errors(seed: Int) -> Mission {
   plan.errors.start_position_m = 20.0
   plan.errors.start_velocity_m_s = 2.0
   plan
+}
+
+// An invented mission with some of the limits on tilt and turning, and at least one.
+pub fn invented_with_limits(seed: Int) -> Mission {
+  var plan = invented(seed), rng = random.stream(seed, 1)
+  while plan == invented(seed) {
+    if rng.below(4) > 0 {
+      plan.lander.max_turn_deg_s = mission.TurnRate(roughly(edit rng, 0.1, 720.0))
+    }
+
+    for edit phase in plan.phases {
+      if rng.below(2) > 0 {
+        phase.max_tilt_deg = mission.Tilt(between(edit rng, 1.0, 89.0))
+      }
+    }
+  }
+
+  plan
+}
+
+pub fn degrees_between(one: Vector, other: Vector) -> F64 {
+  one.cross(other).length().atan2(one.dot(other)).to_degrees()
 }
 
 // The rest of the report's first line that begins with this label, split into words.
