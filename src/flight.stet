@@ -1,5 +1,6 @@
 // Flies one trial, by passing commands and readings between the pilot and the world.
 import random
+import ./attitude
 import ./briefing { Briefing }
 import ./diversion { Situation }
 import ./mission { Mission }
@@ -46,6 +47,7 @@ pub data Ending {
   finish: Finish,
   site: Int,      // the last one that the lander was aiming for
   hazard: Text?,  // the name of the hazard that it ended on or over
+  tilt_deg: F64,  // in the last tick
 }
 
 pub data Flight { samples: List<Sample>, log: List<Entry>, ending: Ending }
@@ -159,9 +161,10 @@ pub fn fly_briefed(plan: Mission, briefing: Briefing, seed: Int, trial: Int) -> 
   }
 
   hazard = world.terrain.hazard_at(now.state.position)
+  tilt_deg = attitude.tilt_deg(pilot.helm.direction)
   Flight {
     samples,
     log: pilot.log,
-    ending: Ending { truth: now, finish, site: pilot.helm.leg.site, hazard },
+    ending: Ending { truth: now, finish, site: pilot.helm.leg.site, hazard, tilt_deg },
   }
 }

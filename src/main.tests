@@ -89,3 +89,11 @@ test "a tilt limit of 90 degrees is a wrong mission" with scenarios {
 test "a lander that turns slowly overshoots, and comes back" with scenarios {
   expect_golden("slow-turn", "replay m.json 1 --every 2")
 }
+
+test "a run counts the trials that tipped over, and shows the tilt at touchdown" with scenarios {
+  expect_golden("narrow-legs", "run m.json --trials 8")
+}
+
+test "budget counts a flight that tipped over as lost" with scenarios {
+  expect_golden("still-leaning", "budget m.json --trials 3")
+}

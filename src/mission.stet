@@ -29,6 +29,7 @@ pub data Lander {
   // The hardest touchdown that the legs can take.
   max_sink_m_s: Positive,
   max_ground_speed_m_s: Positive,
+  max_touchdown_tilt_deg: Tilt? = none,
   // How fast it can swing its engine round.
   max_turn_deg_s: TurnRate? = none,
 } where reserve_kg <= fuel_kg, "reserve_kg is more than fuel_kg"

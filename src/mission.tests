@@ -58,3 +58,10 @@ test "a turn limit is from 0.1 to 720 degrees a second" {
   expect complaint(part, part + `, "max_turn_deg_s": ` + each("0.09", "720.01"))
     == `"lander.max_turn_deg_s": must be from 0.1 to 720`
 }
+
+test "a limit on the tilt at touchdown is from 1 to 89 degrees" {
+  part = `"dry_kg": 785`
+  expect complaint(part, part + `, "max_touchdown_tilt_deg": ` + each("1", "89")) == "nothing"
+  expect complaint(part, part + `, "max_touchdown_tilt_deg": ` + each("0.99", "89.01"))
+    == `"lander.max_touchdown_tilt_deg": must be from 1 to 89`
+}

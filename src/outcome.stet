@@ -10,14 +10,16 @@ pub table Outcome | severity: Int | is_lost: Bool | label: Str {
   off_site        | 2             | false         | "landed outside the site"
   on_hazard       | 3             | false         | "landed on a hazard"
   underground     | 4             | true          | "started below the ground"
-  crashed         | 5             | true          | "crashed under power"
-  out_of_fuel     | 5             | true          | "ran out of fuel and crashed"
-  never_landed    | 6             | true          | "never reached the ground"
+  tipped_over     | 5             | true          | "tipped over"
+  crashed         | 6             | true          | "crashed under power"
+  out_of_fuel     | 6             | true          | "ran out of fuel and crashed"
+  never_landed    | 7             | true          | "never reached the ground"
 }
 
 pub data Touchdown {
   sink_m_s: F64,
   ground_speed_m_s: F64,
+  tilt_deg: F64,
   offset_m: Vec2<F64>,  // from the center of the site that the lander was aiming for
   is_on_site: Bool,
   is_on_hazard: Bool,
@@ -31,10 +33,15 @@ fn touchdown_of(plan: Mission, ending: Ending) -> Touchdown? {
   Touchdown {
     sink_m_s: state.sink_m_s(),
     ground_speed_m_s: state.ground_speed_m_s(),
+    tilt_deg: ending.tilt_deg,
     offset_m,
     is_on_site: offset_m.length() <= site.radius_m,
     is_on_hazard: ending.hazard is not none,
   }
+}
+
+spec fn can_stand(lander: Lander, tilt_deg: F64) -> Bool {
+  if lander.max_touchdown_tilt_deg is some(limit_deg) { tilt_deg <= limit_deg } else { true }
 }
 
 // The first fault that applies decides. Each test is worded so that a NaN would fail it.
@@ -42,9 +49,12 @@ fn classify(lander: Lander, touchdown: Touchdown?, fuel_kg: F64) -> Outcome {
   spec is_soft = touchdown is some(it)
     and it.sink_m_s <= lander.max_sink_m_s
     and it.ground_speed_m_s <= lander.max_ground_speed_m_s
+  spec is_upright = touchdown is some(it) and can_stand(lander, it.tilt_deg)
   spec is_well_placed = touchdown is some(it) and it.is_on_site and not it.is_on_hazard
 
-  claim (result == :safe) == (is_soft and is_well_placed and fuel_kg >= lander.reserve_kg)
+  claim (result == :safe)
+    == (is_soft and is_upright and is_well_placed and fuel_kg >= lander.reserve_kg)
+  claim (result == :tipped_over) == (is_soft and not is_upright)
 
   // No crash is passed off as a landing of any kind.
   claim (result is :crashed | :out_of_fuel) == (touchdown is not none and not is_soft)
@@ -54,6 +64,10 @@ fn classify(lander: Lander, touchdown: Touchdown?, fuel_kg: F64) -> Outcome {
   if not (landing.sink_m_s <= lander.max_sink_m_s
       and landing.ground_speed_m_s <= lander.max_ground_speed_m_s) {
     return if fuel_kg > 0.0 { :crashed } else { :out_of_fuel }
+  }
+
+  if lander.max_touchdown_tilt_deg is some(limit_deg) and not (landing.tilt_deg <= limit_deg) {
+    return :tipped_over
   }
 
   if landing.is_on_hazard { return :on_hazard }
@@ -78,6 +92,7 @@ spec fn is_soft_landing(lander: Lander, ending: Ending) -> Bool {
   ending.finish == :touched_down
     and -ending.truth.state.velocity.z <= lander.max_sink_m_s
     and ending.truth.state.velocity.xy().length() <= lander.max_ground_speed_m_s
+    and can_stand(lander, ending.tilt_deg)
 }
 
 // Whatever is in their tanks, a lander that came down in one piece ranks above one that didn't.
@@ -99,6 +114,7 @@ pub fn judge(plan: Mission, ending: Ending) -> Verdict {
       and ending.truth.fuel_kg >= plan.lander.reserve_kg
       and -ending.truth.state.velocity.z <= plan.lander.max_sink_m_s
       and ending.truth.state.velocity.xy().length() <= plan.lander.max_ground_speed_m_s
+      and can_stand(plan.lander, ending.tilt_deg)
       and moon.ground_offset(plan.sites[ending.site].center(), ending.truth.state.position).length()
         <= plan.sites[ending.site].radius_m
   }
@@ -119,10 +135,12 @@ pub fn judge(plan: Mission, ending: Ending) -> Verdict {
   }
 }
 
-// Orders verdicts of the same severity: a faster crash, a wider miss, or else less fuel is worse.
+// Orders verdicts of the same severity: a faster crash, more tilt, a wider miss, or else less fuel
+// is worse.
 fn Verdict.badness(self) -> F64 {
   match (@outcome, @touchdown) {
     (:crashed | :out_of_fuel, some(landing)) => landing.sink_m_s.hypot(landing.ground_speed_m_s)
+    (:tipped_over, some(landing)) => landing.tilt_deg
     (:off_site, some(landing)) => landing.offset_m.length()
     else => -@margin_kg
   }

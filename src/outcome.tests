@@ -10,10 +10,14 @@ fn at_bela(
   drift: F64 = 0.0,
   fuel_kg: F64 = 40.0,
   hazard: Text? = none,
+  tilt_deg: F64 = 0.0,
+  limit_deg: mission.Tilt? = none,
 ) -> Verdict {
   state = State { position: vec3(120.0 + miss_m, 90.0, 0.0), velocity: vec3(0.0, drift, -sink) }
   truth = Truth { seconds: 1000.0, state, fuel_kg }
-  judge(samples.example(), Ending { truth, finish: :touched_down, site: 1, hazard })
+  var plan = samples.example()
+  plan.lander.max_touchdown_tilt_deg = limit_deg
+  judge(plan, Ending { truth, finish: :touched_down, site: 1, hazard, tilt_deg })
 }
 
 test "a landing at every limit is safe, and one past any of them isn't" {
@@ -34,10 +38,32 @@ test "several faults at once still give one outcome" {
   expect at_bela(fuel_kg: 0.0).outcome == :into_reserve
 }
 
+test "a soft touchdown tips over if it leans beyond the limit, wherever it is" {
+  expect at_bela(tilt_deg: 180.0).outcome == :safe
+  expect at_bela(tilt_deg: 10.0, limit_deg: 10.0).outcome == :safe
+  expect at_bela(tilt_deg: each(10.01, F64.nan()), limit_deg: 10.0).outcome == :tipped_over
+  expect at_bela(900.0, fuel_kg: 0.0, hazard: "crater", tilt_deg: 11.0, limit_deg: 10.0).outcome
+    == :tipped_over
+  expect at_bela(drift: 0.51, tilt_deg: 11.0, limit_deg: 10.0).outcome == :crashed
+}
+
+test "a lander that's held at its phase's tilt limit passes an equal limit at touchdown" {
+  var plan = mission.parse(samples.golden("held-upright.json"))
+  plan.lander.max_ground_speed_m_s = 100.0
+  for tenths in 10..=50 {
+    limit_deg = mission.Tilt(F64(tenths) / 10.0)
+    plan.phases[2].max_tilt_deg = limit_deg
+    plan.lander.max_touchdown_tilt_deg = limit_deg
+    ending = flight.fly(plan, 1, 1).ending
+    expect ending.tilt_deg == limit_deg and judge(plan, ending).outcome == :off_site
+  }
+}
+
 test "a flight that was given up has no touchdown" {
   still = State { position: vec3(0.0, 0.0, 5.0), velocity: vec3(0.0, 0.0, 0.0) }
   truth = Truth { seconds: 9000.0, state: still, fuel_kg: 30.0 }
-  expect judge(samples.example(), Ending { truth, finish: :given_up, site: 0, hazard: "crater" })
+  ending = Ending { truth, finish: :given_up, site: 0, hazard: "crater", tilt_deg: 0.0 }
+  expect judge(samples.example(), ending)
     == Verdict { outcome: :never_landed, site: 0, touchdown: none, margin_kg: 5.0 }
 }
 
@@ -50,6 +76,8 @@ test "verdicts are ordered from the best to the worst" {
     at_bela(miss_m: 90.0),
     at_bela(hazard: "crater"),
     Verdict { outcome: :underground, site: 0, touchdown: none, margin_kg: 940.0 },
+    at_bela(fuel_kg: 1.0, tilt_deg: 11.0, limit_deg: 10.0),
+    at_bela(tilt_deg: 170.0, limit_deg: 10.0),
     at_bela(sink: 3.0, fuel_kg: 0.0),
     at_bela(drift: 9.0),
     at_bela(sink: 30.0, fuel_kg: 0.0),

@@ -14,10 +14,11 @@ fn spread_row(label: Str, values: [F64], danger: Danger, places: Int) -> List<Te
   ["{label}"] + spread.best_to_worst(values, danger).map(value => fixed(value, places))
 }
 
-fn outcomes_section(trials: [Trial]) -> Text {
+fn outcomes_section(plan: Mission, trials: [Trial]) -> Text {
   counts = campaign.tally(trials)
   var rows = List<List<Text>>()
   for kind in Outcome.all {
+    if kind is :tipped_over and plan.lander.max_touchdown_tilt_deg is none { continue }
     count = counts[Int(kind)]
     rows.push([kind.label, count.with_commas(), percent(count, trials.size)])
   }
@@ -48,7 +49,7 @@ fn diversions_section(trials: [Trial]) -> Text {
 fn touchdown_section(plan: Mission, trials: [Trial]) -> Text {
   touchdowns = trials.filter_map(trial => trial.verdict.touchdown)
   if touchdowns.is_empty() { return "No trial reached the ground.\n" }
-  rows: List<List<Text>> = [
+  var rows: List<List<Text>> = [
     spread_heading() + ["limit"],
     spread_row("sink, m/s", touchdowns.map(it => it.sink_m_s), :high, 2)
       + [fixed(plan.lander.max_sink_m_s, 2)],
@@ -56,6 +57,12 @@ fn touchdown_section(plan: Mission, trials: [Trial]) -> Text {
       + [fixed(plan.lander.max_ground_speed_m_s, 2)],
     spread_row("miss, m", touchdowns.map(it => it.offset_m.length()), :high, 1),
   ]
+
+  if plan.lander.max_touchdown_tilt_deg is some(limit_deg) {
+    rows.push(
+      spread_row("tilt, deg", touchdowns.map(it => it.tilt_deg), :high, 1) + [fixed(limit_deg, 1)]
+    )
+  }
 
   "Touchdown, in the {touchdowns.size.with_noun("trial", "trials")} that reached the ground, crashes included\n"
     + columns(rows, [0])
@@ -100,7 +107,7 @@ pub fn run(plan: Mission, seed: Int, count: TrialNumber) -> Text uses nothing {
   worst = trials[campaign.find_worst(trials)]
   sections: List<Text> = [
     "{plan.name}: {count.with_noun("trial", "trials")} of seed {seed}\n",
-    outcomes_section(trials),
+    outcomes_section(plan, trials),
     touchdown_section(plan, trials),
     scatter.section(plan, trials),
     fuel_section(plan, trials, ideal),

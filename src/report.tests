@@ -4,12 +4,17 @@ import ./outcome
 import ./samples { cells, risky }
 
 test "the report's totals and extremes are those of the trials flown one at a time" {
-  plan = risky()
+  var plan = risky()
+  plan.lander.max_touchdown_tilt_deg = each(none, 1.0)
   report = run(plan, 1, 40)
   endings = List.filled_by(40, i => flight.fly(plan, 1, i + 1).ending)
   for kind in Outcome.all {
     count = endings.count(ending => outcome.judge(plan, ending).outcome == kind)
-    expect cells(report, kind.label) == ["{count}", "{(F64(count) * 2.5).to_fixed(1)}%"]
+    if kind is :tipped_over and plan.lander.max_touchdown_tilt_deg is none {
+      expect count == 0 and not report.contains(kind.label)
+    } else {
+      expect cells(report, kind.label) == ["{count}", "{(F64(count) * 2.5).to_fixed(1)}%"]
+    }
   }
 
   expect cells(report, "total") == ["40"]

@@ -180,6 +180,10 @@ pub fn invented_with_limits(seed: Int) -> Mission {
       plan.lander.max_turn_deg_s = mission.TurnRate(roughly(edit rng, 0.1, 720.0))
     }
 
+    if rng.below(2) > 0 {
+      plan.lander.max_touchdown_tilt_deg = mission.Tilt(roughly(edit rng, 1.0, 89.0))
+    }
+
     for edit phase in plan.phases {
       if rng.below(2) > 0 {
         phase.max_tilt_deg = mission.Tilt(between(edit rng, 1.0, 89.0))
