@@ -14,6 +14,12 @@ pub fn tilt_deg(direction: Vector) -> F64 {
   direction.xy().length().atan2(direction.z).to_degrees().round_to(9)
 }
 
+// A push that has no upward part is beyond any limit.
+pub fn is_within_tilt(push: Vector, max_tilt_deg: Tilt?) -> Bool {
+  limit_deg = max_tilt_deg else return true
+  push.z > 0.0 and push.xy().length() <= push.z * limit_deg.to_radians().tan()
+}
+
 // Keeps a push's upward part, and shortens its sideways part to fit. Nothing is left of a push that
 // has no upward part.
 pub fn limit_tilt(push: Vector, max_tilt_deg: Tilt?) -> Vector {

@@ -2,6 +2,7 @@
 //
 // A diversion is one leg, which joins the plan again at a gate above the new site. A search
 // proposes that leg, and `assess` alone decides whether the fuel allows it.
+import ./attitude
 import ./briefing { Briefing, Leg }
 import ./forecast { fuel_at_touchdown_kg }
 import ./guidance { Path }
@@ -15,7 +16,8 @@ pub data Route { leg: Leg, fuel_left_kg: F64 }
 pub type Answer =
   | accepted(Route)
   | too_costly(Route)  // the cheapest that was found
-  // Every path would leave the throttle range, pass below the floor or never come down.
+  // Every path would leave the throttle range, lean too far, pass below the floor or never come
+  // down.
   | no_path
 
 const longest_delay_s = 3600
@@ -30,7 +32,8 @@ fn fuel_at_gate_kg(briefing: Briefing, now: Situation, leg: Leg) -> F64? {
         briefing.lander,
         Path(now.estimate, briefing.gate(leg), leg.seconds_left()),
         now.gauge_kg,
-      ).is_within_throttle
+        briefing.phases[leg.phase].max_tilt_deg,
+      ) is forecast.Cost { is_within_throttle: true, is_within_tilt: true, .. }
   }
 
   if leg.seconds_left() < guidance.shortest_s { return none }
@@ -38,12 +41,12 @@ fn fuel_at_gate_kg(briefing: Briefing, now: Situation, leg: Leg) -> F64? {
   if not (path.lowest_altitude_m() >= briefing.diversion_floor_m) { return none }
 
   // Most paths that are too quick fail at once, so this saves following them.
-  if not forecast.can_push(briefing.lander, now.gauge_kg, path.push_at(0.0).length()) {
-    return none
-  }
+  (push, max_tilt_deg) = (path.push_at(0.0), briefing.max_tilt_deg(leg))
+  if not forecast.can_push(briefing.lander, now.gauge_kg, push.length()) { return none }
+  if not attitude.is_within_tilt(push, max_tilt_deg) { return none }
 
-  cost = forecast.path_cost(briefing.lander, path, now.gauge_kg)
-  if cost.is_within_throttle { cost.fuel_left_kg } else { none }
+  cost = forecast.path_cost(briefing.lander, path, now.gauge_kg, max_tilt_deg)
+  if cost.is_within_throttle and cost.is_within_tilt { cost.fuel_left_kg } else { none }
 }
 
 // Delays the leg by more and more, until it can be flown and more delay would only cost fuel.
@@ -103,7 +106,7 @@ pub fn assess(briefing: Briefing, now: Situation, sites: [Int]) -> Answer {
   }
 
   // A route is offered, at any price, only if it has a forecast. It has none unless its leg and
-  // every phase after it stay within the throttle range.
+  // every phase after it stay within the throttle range and their tilt limits.
   claim if result is :accepted(route) | :too_costly(route) {
     fuel_at_touchdown_kg(briefing, now.estimate, now.gauge_kg, route.leg) is not none
   }

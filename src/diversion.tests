@@ -155,3 +155,27 @@ test "a cheap route that the engine can't finish doesn't hide a dearer one that 
   expect assess(Briefing(plan), now, [near]) == :no_path
   expect accepted_route(plan, now, each([far, near], [near, far])).leg.site == far
 }
+
+test "a leg is slowed until it fits the tilt limit of the phase whose gate it flies to" {
+  var plan = samples.perfect()
+  now = at_second(1030)
+  free = accepted_route(plan, now, [bela])
+  plan.phases[4].max_tilt_deg = 1.0
+  expect accepted_route(plan, now, [bela]).leg == free.leg
+
+  // Moving 150 m from rest to rest in t seconds ends with 900 / t² m/s² of braking.
+  plan.phases[5].max_tilt_deg = 20.0
+  expect free.leg.seconds_left() == 19.0
+    and accepted_route(plan, now, [bela]).leg.seconds_left() == 41.0
+}
+
+test "a later phase that leans beyond its limit is no path, and hides no other gate" {
+  var plan = samples.perfect()
+  plan.phases[4].to.short_of_site_m = 100.0  // So this phase leans 37 degrees, and the last one 8.
+  now = at_second(900)
+  plan.phases[4].max_tilt_deg = 30.0
+  expect accepted_route(plan, now, [bela]).leg.phase == 4
+  plan.phases[5].max_tilt_deg = 5.0
+  plan.lander.reserve_kg = each(0.0, 400.0)
+  expect assess(Briefing(plan), now, [bela]) == :no_path
+}

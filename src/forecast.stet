@@ -1,9 +1,10 @@
 // Predicts the fuel that the rest of a flight will take, from what's known on board.
 import vectors { vec3 }
+import ./attitude
 import ./briefing { Briefing, Leg }
 import ./engine
 import ./guidance { Path }
-import ./mission { Lander }
+import ./mission { Lander, Tilt }
 import ./moon { State }
 
 const slices = 16  // for each path
@@ -11,6 +12,7 @@ const slices = 16  // for each path
 pub data Cost {
   fuel_left_kg: F64,  // This is negative by the shortfall, if there isn't enough.
   is_within_throttle: Bool,
+  is_within_tilt: Bool,
 }
 
 fn mass_kg(lander: Lander, fuel_kg: F64) -> F64 { lander.dry_kg + max(fuel_kg, 0.0) }
@@ -26,21 +28,22 @@ pub fn can_push(lander: Lander, fuel_kg: F64, push_m_s2: F64) -> Bool {
   lander.throttle.min_n <= push_m_s2 * mass_kg(lander, fuel_kg) <= lander.throttle.max_n
 }
 
-pub fn path_cost(lander: Lander, path: Path, fuel_kg: F64) -> Cost {
+pub fn path_cost(lander: Lander, path: Path, fuel_kg: F64, max_tilt_deg: Tilt? = none) -> Cost {
   slice_s = path.seconds / F64(slices)
-  var left_kg = fuel_kg, is_within_throttle = can_push(lander, fuel_kg, path.push_at(0.0).length())
+  (first, last) = (path.push_at(0.0), path.push_at(path.seconds))
+  var left_kg = fuel_kg, is_within_throttle = can_push(lander, fuel_kg, first.length())
+  var is_within_tilt = [first, last].all(push => attitude.is_within_tilt(push, max_tilt_deg))
   for slice in 0..slices {
-    push_m_s2 = path.push_at((F64(slice) + 0.5) * slice_s).length()
+    push = path.push_at((F64(slice) + 0.5) * slice_s)
+    push_m_s2 = push.length()
     used_kg = burned_kg(lander, left_kg, push_m_s2, slice_s)
     if not can_push(lander, left_kg - used_kg / 2.0, push_m_s2) { is_within_throttle = false }
+    if not attitude.is_within_tilt(push, max_tilt_deg) { is_within_tilt = false }
     left_kg -= used_kg
   }
 
-  if not can_push(lander, left_kg, path.push_at(path.seconds).length()) {
-    is_within_throttle = false
-  }
-
-  Cost { fuel_left_kg: left_kg, is_within_throttle }
+  if not can_push(lander, left_kg, last.length()) { is_within_throttle = false }
+  Cost { fuel_left_kg: left_kg, is_within_throttle, is_within_tilt }
 }
 
 // A lander that's directly above its site.
@@ -106,18 +109,21 @@ fn after_final_descent_kg(briefing: Briefing, top: Descent) -> F64? {
 }
 
 // The fuel that will be left at touchdown, after flying `leg` and every phase that follows it.
-// Returns none if one of those would leave the throttle range, or if there will be no touchdown
-// while the engine burns.
+// Returns none if one of those would leave the throttle range or its tilt limit, or if there will
+// be no touchdown while the engine burns.
 pub fn fuel_at_touchdown_kg(briefing: Briefing, estimate: State, fuel_kg: F64, leg: Leg) -> F64? {
-  // No fuel is promised unless a path for each phase has passed the check on the throttle range.
+  // No fuel is promised unless a path for each phase has passed the checks on throttle and tilt.
   claim if result is not none {
     path_cost.calls.size >= briefing.phases.size - leg.phase
-      and every path_cost returned cost { cost.is_within_throttle }
+      and every path_cost returned cost { cost.is_within_throttle and cost.is_within_tilt }
   }
 
-  // Each is checked for this lander, with the fuel that's predicted to be left by then.
-  claim before path_cost(lander, _, start_kg) {
+  // Each is checked for this lander and that phase's tilt limit, with the fuel that's predicted to
+  // be left by then.
+  claim before path_cost(lander, _, start_kg, max_tilt_deg) {
     identical(lander, briefing.lander)
+      and briefing.phases.get(leg.phase + path_cost.calls.size) is some(phase)
+      and identical(max_tilt_deg, phase.max_tilt_deg)
       and identical(start_kg, path_cost.calls.last()?.result?.fuel_left_kg else fuel_kg)
   }
 
@@ -125,8 +131,9 @@ pub fn fuel_at_touchdown_kg(briefing: Briefing, estimate: State, fuel_kg: F64, l
   for phase in leg.phase..briefing.phases.size {
     next = if phase == leg.phase { leg } else { briefing.leg(leg.site, phase) }
     gate = briefing.gate(next)
-    cost = path_cost(briefing.lander, Path(state, gate, next.seconds_left()), left_kg)
-    if not cost.is_within_throttle { return none }
+    path = Path(state, gate, next.seconds_left())
+    cost = path_cost(briefing.lander, path, left_kg, briefing.max_tilt_deg(next))
+    if not (cost.is_within_throttle and cost.is_within_tilt) { return none }
     left_kg = cost.fuel_left_kg
     state = gate
   }

@@ -127,3 +127,16 @@ test "a diversion that would only just graze the ground is refused" {
   // Its forecast once reached the ground, and the flight missed it and rose until the tank was dry.
   expect flight.fly(samples.invented(12_438), 1, 1).ending.site == 0
 }
+
+test "a path is beyond a tilt limit if either of its ends is, or if it has to push downward" {
+  lander = samples.example().lander
+  still = State { position: vec3(0.0, 0.0, 100.0), velocity: vec3(0.0, 0.0, 0.0) }
+
+  // Climbing, it leans 28 degrees at first and 50 at last. Sinking, it's the other way round.
+  aside = Path(still, State { ..still, position: vec3(20.0, 0.0, each(90.0, 110.0)) }, 10.0)
+  expect path_cost(lander, aside, 100.0, 51.0).is_within_tilt
+  expect not path_cost(lander, aside, 100.0, 49.0).is_within_tilt
+  dive = Path(still, State { ..still, position: vec3(0.0, 0.0, 70.0) }, 10.0)
+  expect not path_cost(lander, dive, 100.0, 89.0).is_within_tilt
+  expect path_cost(lander, dive, 100.0).is_within_tilt
+}
