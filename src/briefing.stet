@@ -2,13 +2,16 @@
 import ./mission { Errors, Lander, Mission, Phases, Positive, Tilt }
 import ./moon { State, Vector }
 
+// A site, without its hazards.
+pub data Target { center: Vector, radius_m: Positive }
+
 pub data Briefing {
   lander: Lander,
   start: State,
   phases: Phases,
   final_descent_m_s: Positive,
   diversion_floor_m: F64,
-  sites: List<Vector>,  // only their centers
+  sites: List<Target>,
   errors: Errors,
 }
 
@@ -19,7 +22,7 @@ pub fn Briefing.new(plan: Mission) -> Briefing {
     phases: plan.phases,
     final_descent_m_s: plan.final_descent_m_s,
     diversion_floor_m: plan.diversion_floor_m,
-    sites: plan.sites.map(site => site.center()),
+    sites: plan.sites.map(site => Target { center: site.center(), radius_m: site.radius_m }),
     errors: plan.errors,
   }
 }
@@ -29,9 +32,26 @@ pub proof fn hazards_are_hidden(plan: Mission) {
   claim identical(Briefing(plan), Briefing(plan.without_hazards()))
 }
 
+// Whether there's any limit on tilt or turning.
+pub fn Briefing.has_limits(self) -> Bool {
+  @lander.max_turn_deg_s is not none
+    or @lander.max_touchdown_tilt_deg is not none
+    or @phases.any(phase => phase.max_tilt_deg is not none)
+}
+
+// A flight is given up once it has overrun its phases by more than a low orbit.
+const overrun_s = 7200
+
+pub fn Briefing.tick_limit(self) -> Int {
+  (@phases.sum(phase => phase.seconds) + overrun_s) * moon.ticks_per_second
+}
+
 // The part of the flight that's being flown. `phase` is an index into the phases, and one past the
 // last of them is the final descent, which has no set time.
 pub data Leg { site: Int, phase: Int, ticks_left: Int }
+
+// What's known on board at one moment, between two ticks.
+pub data Situation { ticks: Int, estimate: State, direction: Vector, gauge_kg: F64, leg: Leg }
 
 pub fn Briefing.is_final(self, leg: Leg) -> Bool { leg.phase == @phases.size }
 
@@ -44,7 +64,9 @@ pub fn Briefing.leg(self, site: Int, phase: Int) -> Leg {
 pub fn Leg.seconds_left(self) -> F64 { F64(@ticks_left) * moon.tick_s }
 
 // Where a leg ends. The final descent has no gate.
-pub fn Briefing.gate(self, leg: Leg) -> State { @phases[leg.phase].to.state(@sites[leg.site]) }
+pub fn Briefing.gate(self, leg: Leg) -> State {
+  @phases[leg.phase].to.state(@sites[leg.site].center)
+}
 
 // The final descent has the last phase's limit.
 pub fn Briefing.max_tilt_deg(self, leg: Leg) -> Tilt? {

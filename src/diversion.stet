@@ -3,21 +3,19 @@
 // A diversion is one leg, which joins the plan again at a gate above the new site. A search
 // proposes that leg, and `assess` alone decides whether the fuel allows it.
 import ./attitude
-import ./briefing { Briefing, Leg }
+import ./briefing { Briefing, Leg, Situation }
 import ./forecast { fuel_at_touchdown_kg }
 import ./guidance { Path }
-import ./moon { State }
-
-// What's known on board at one moment.
-pub data Situation { estimate: State, gauge_kg: F64, leg: Leg }
+import ./moon
+import ./rehearsal
 
 pub data Route { leg: Leg, fuel_left_kg: F64 }
 
 pub type Answer =
   | accepted(Route)
   | too_costly(Route)  // the cheapest that was found
-  // Every path would leave the throttle range, lean too far, pass below the floor or never come
-  // down.
+  // Every path would leave the throttle range, lean too far, pass below the floor, never come down
+  // or fail its rehearsal.
   | no_path
 
 const longest_delay_s = 3600
@@ -47,6 +45,16 @@ fn fuel_at_gate_kg(briefing: Briefing, now: Situation, leg: Leg) -> F64? {
 
   cost = forecast.path_cost(briefing.lander, path, now.gauge_kg, max_tilt_deg)
   if cost.is_within_throttle and cost.is_within_tilt { cost.fuel_left_kg } else { none }
+}
+
+// The forecast, unless it's affordable and the lander has limits. Then a rehearsal decides.
+fn predicted_fuel_kg(briefing: Briefing, now: Situation, leg: Leg) -> F64? {
+  forecast_kg = try fuel_at_touchdown_kg(briefing, now.estimate, now.gauge_kg, leg)
+  if briefing.has_limits() and forecast_kg >= briefing.lander.reserve_kg {
+    rehearsal.fuel_left_kg(briefing, now, leg)
+  } else {
+    forecast_kg
+  }
 }
 
 // Delays the leg by more and more, until it can be flown and more delay would only cost fuel.
@@ -88,7 +96,7 @@ fn propose(briefing: Briefing, now: Situation, sites: [Int]) -> Leg? {
     .flat_map(site => legs_on_time(briefing, now.leg, site))
     .filter_map(on_time => cheapest_timing(briefing, now, on_time))
     .min_by(leg => {
-      left_kg = fuel_at_touchdown_kg(briefing, now.estimate, now.gauge_kg, leg)
+      left_kg = predicted_fuel_kg(briefing, now, leg)
       if left_kg is some(kg) { -kg } else { F64.infinity() }
     })
 }
@@ -96,7 +104,7 @@ fn propose(briefing: Briefing, now: Situation, sites: [Int]) -> Leg? {
 pub fn assess(briefing: Briefing, now: Situation, sites: [Int]) -> Answer {
   // A diversion is accepted only if its predicted fuel leaves the reserve intact.
   claim if result is :accepted(route) {
-    fuel_at_touchdown_kg(briefing, now.estimate, now.gauge_kg, route.leg) == route.fuel_left_kg
+    predicted_fuel_kg(briefing, now, route.leg) == route.fuel_left_kg
       and route.fuel_left_kg >= briefing.lander.reserve_kg
   }
 
@@ -114,8 +122,7 @@ pub fn assess(briefing: Briefing, now: Situation, sites: [Int]) -> Answer {
   claim if result is :too_costly(route) { not (route.fuel_left_kg >= briefing.lander.reserve_kg) }
 
   leg = propose(briefing, now, sites) else return :no_path
-  fuel_left_kg =
-    fuel_at_touchdown_kg(briefing, now.estimate, now.gauge_kg, leg) else return :no_path
+  fuel_left_kg = predicted_fuel_kg(briefing, now, leg) else return :no_path
   route = Route { leg, fuel_left_kg }
   if route.fuel_left_kg >= briefing.lander.reserve_kg {
     :accepted(route)

@@ -61,7 +61,7 @@ test "no diversion is accepted without the fuel to hold the lander up for that l
   y: Meters,
 ) {
   var briefing = Briefing(samples.perfect())
-  briefing.sites[bela] = vec3(F64(x), F64(y), 0.0)
+  briefing.sites[bela].center = vec3(F64(x), F64(y), 0.0)
   now = Situation { ..at_second(second), gauge_kg: F64(gauge_kg) }
   if assess(briefing, now, [bela]) is :accepted(route) {
     seconds = route.leg.seconds_left()
@@ -178,4 +178,22 @@ test "a later phase that leans beyond its limit is no path, and hides no other g
   plan.phases[5].max_tilt_deg = 5.0
   plan.lander.reserve_kg = each(0.0, 400.0)
   expect assess(Briefing(plan), now, [bela]) == :no_path
+}
+
+type Limit = turn | touchdown_tilt | first_phase
+
+test "any one limit brings a rehearsal, unless the route is already too costly" {
+  var plan = samples.perfect()
+  plan.lander.max_sink_m_s = 0.9  // Its final descent is at 1 m/s.
+  now = at_second(980)
+  expect assess(Briefing(plan), now, [bela]) is :accepted(_)
+  too_far = assess(Briefing(plan), now, [disha])
+  match each(Limit.all) {
+    :turn => plan.lander.max_turn_deg_s = 720.0
+    :touchdown_tilt => plan.lander.max_touchdown_tilt_deg = 89.0
+    :first_phase => plan.phases[0].max_tilt_deg = 89.0
+  }
+
+  expect assess(Briefing(plan), now, [bela]) is not :accepted(_)
+  expect too_far is :too_costly(_) and assess(Briefing(plan), now, [disha]) == too_far
 }

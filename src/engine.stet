@@ -10,6 +10,15 @@ pub fn limit_thrust(throttle: Throttle, wanted_n: F64) -> F64 {
   wanted_n.max_ignoring_nan(throttle.min_n).min_ignoring_nan(throttle.max_n)
 }
 
+// Returns the fuel that's left after a tick at this thrust, and the speed that's gained.
+pub fn after_tick(thrust_n: F64, dry_kg: F64, fuel_kg: F64, exhaust_m_s: F64) -> (F64, F64) {
+  burned_kg = (thrust_n * moon.tick_s / exhaust_m_s).min_ignoring_nan(fuel_kg)
+  left_kg = fuel_kg - burned_kg
+
+  // The ratio of the two masses is so near to 1 that rounding it would change the thrust.
+  (left_kg, exhaust_m_s * (burned_kg / (dry_kg + left_kg)).log1p())
+}
+
 // What the engine did in one tick. If the tank ran dry, it burned for only part of that tick.
 pub data Burn { thrust_n: F64, speed_gained_m_s: F64 }
 
@@ -63,9 +72,7 @@ pub fn Engine.burn(edit self, wanted_n: F64) -> Burn? {
 
   if @fuel_kg == 0.0 { return none }
   thrust_n = limit_thrust(@throttle, wanted_n)
-  burned_kg = (thrust_n * moon.tick_s / @exhaust_m_s).min_ignoring_nan(@fuel_kg)
-  @fuel_kg -= burned_kg
-
-  // The ratio of the two masses is so near to 1 that rounding it would change the thrust.
-  Burn { thrust_n, speed_gained_m_s: @exhaust_m_s * (burned_kg / (@dry_kg + @fuel_kg)).log1p() }
+  (left_kg, speed_gained_m_s) = after_tick(thrust_n, @dry_kg, @fuel_kg, @exhaust_m_s)
+  @fuel_kg = left_kg
+  Burn { thrust_n, speed_gained_m_s }
 }

@@ -1,18 +1,13 @@
 // Flies one trial, by passing commands and readings between the pilot and the world.
 import random
 import ./attitude
-import ./briefing { Briefing }
-import ./diversion { Situation }
+import ./briefing { Briefing, Situation }
 import ./mission { Mission }
 import ./moon { State, Vector }
 import ./pilot { Entry, Pilot }
 import ./signals { Command, Readings }
 import ./terrain
 import ./world { World }
-
-// A flight is given up once it has overrun its phases by more than a low orbit, or has left the
-// corridor.
-const overrun_s = 7200
 
 // How things really stand at one instant.
 pub data Truth { seconds: F64, state: State, fuel_kg: F64 }
@@ -127,23 +122,18 @@ pub fn fly_briefed(plan: Mission, briefing: Briefing, seed: Int, trial: Int) -> 
   var samples = List<Sample>(), now = truth_of(world, 0)
   starts_in_air = now.state.altitude_m() > 0.0
   var is_on_ground = not starts_in_air
-  tick_limit = (plan.phases.sum(phase => phase.seconds) + overrun_s) * moon.ticks_per_second
-  for tick in 0..tick_limit {
+  for tick in 0..briefing.tick_limit() {
     invariant isolated_pilot(briefing, World.measure.calls) is some(alone)
       and (is_on_ground or identical(alone, pilot))
       and pilot.helm.leg == alone.helm.leg
       and identical(pilot.log, alone.log)
 
     if is_on_ground or now.state.position.y.abs() > moon.corridor_m { break }
+    on_board = pilot.situation()  // before this tick's turn
     command = pilot.steer()
     thrust_n = world.advance(command)
     if tick % moon.ticks_per_second == 0 {
-      samples.push(Sample {
-        truth: now,
-        on_board: pilot.situation(),
-        thrust_n,
-        direction: command.direction,
-      })
+      samples.push(Sample { truth: now, on_board, thrust_n, direction: command.direction })
     }
 
     next = truth_of(world, tick + 1)

@@ -16,6 +16,8 @@ pub type Helm {
   planned: Planned? = none,        // for this leg
 }
 
+pub fn Helm.new(leg: Leg, direction: Vector) -> Helm { Helm { leg, direction } }
+
 // The lander begins its flight already pointing along its first push.
 pub fn Helm.at_start(briefing: Briefing) -> Helm {
   var helm = Helm { leg: briefing.leg(0, 0), direction: attitude.upright }
@@ -77,6 +79,6 @@ fn Helm.push_to_gate(edit self, briefing: Briefing, estimate: State) -> Vector {
 }
 
 fn Helm.push_to_ground(self, briefing: Briefing, estimate: State) -> Vector {
-  path = Path.sinking(estimate, briefing.sites[@leg.site], briefing.final_descent_m_s)
+  path = Path.sinking(estimate, briefing.sites[@leg.site].center, briefing.final_descent_m_s)
   path.push_at(moon.tick_s / 2.0)
 }

@@ -97,3 +97,7 @@ test "a run counts the trials that tipped over, and shows the tilt at touchdown"
 test "budget counts a flight that tipped over as lost" with scenarios {
   expect_golden("still-leaning", "budget m.json --trials 3")
 }
+
+test "a diversion whose rehearsal lands too hard is no path" with scenarios {
+  expect_golden("no-room-to-brake", "replay m.json 1 --every 10")
+}

@@ -1,6 +1,6 @@
 // The software on board. It's given a Briefing and then Readings, and nothing else of the world.
-import ./briefing { Briefing }
-import ./diversion { Answer, Situation }
+import ./briefing { Briefing, Situation }
+import ./diversion { Answer }
 import ./forecast
 import ./helm { Helm }
 import ./moon { State }
@@ -45,7 +45,13 @@ pub fn Pilot.new(take briefing: Briefing) -> Pilot {
 fn Pilot.estimate(self) -> State { @navigator.estimate }
 
 pub fn Pilot.situation(self) -> Situation {
-  Situation { estimate: @estimate(), gauge_kg: @fuel_kg, leg: @helm.leg }
+  Situation {
+    ticks: @ticks,
+    estimate: @estimate(),
+    direction: @helm.direction,
+    gauge_kg: @fuel_kg,
+    leg: @helm.leg,
+  }
 }
 
 // Takes the readings at the end of a tick.

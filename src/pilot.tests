@@ -255,3 +255,42 @@ test "a lander that points away from the push that it wants burns at its lowest 
     expect sample.direction.z.acos().to_degrees().is_near(5.0 + 20.0 * F64(second), 1e-6)
   }
 }
+
+// Flies an invented mission with limits, whose second site may have a crater too. Returns how many
+// times it diverted.
+fn expect_diversion_as_rehearsed(seed: Int) -> Int {
+  var plan = samples.invented_with_limits(seed)
+  other = plan.sites[1]
+  plan.sites.push(mission.Site {
+    ..other,
+    name: "Third",
+    downrange_m: mission.Offset(other.downrange_m + 20.0),
+  })
+
+  if seed % 2 == 0 {
+    plan =
+      with_crater(plan, 1, Amount(plan.sites[0].hazards[0].visible_below_m / 2.0), radius_m: 1.0)
+  }
+
+  flown = flight.fly(plan, 1, 1)
+  routes = accepted_routes(flown)
+  if routes.last() is some(route) {
+    expect flown.ending.site == route.leg.site and flown.ending.truth.fuel_kg == route.fuel_left_kg
+    expect route.fuel_left_kg >= plan.lander.reserve_kg
+    expect outcome_of(plan, flown)
+      == if plan.sites[route.leg.site].hazards.is_empty() { :safe } else { :on_hazard }
+  }
+
+  routes.size
+}
+
+test "with any limit and no errors, the last diversion lands well, with just the predicted fuel" (
+  seed: u16,
+) {
+  _ = expect_diversion_as_rehearsed(seed)
+}
+
+test "many invented missions with limits do divert, and some twice" {
+  counts = List.filled_by(100, seed => expect_diversion_as_rehearsed(seed))
+  expect counts.count(it => it > 0) > 25 and counts.has(2)
+}

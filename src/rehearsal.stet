@@ -1,0 +1,60 @@
+// Flies a diversion ahead on board, with no errors or hazards, to see how it would end.
+//
+// A forecast takes the lander to follow its paths exactly, which one with limits can't.
+import ./attitude
+import ./briefing { Briefing, Leg, Situation }
+import ./engine
+import ./helm { Helm }
+import ./moon { State }
+
+data Arrival { state: State, fuel_kg: F64, tilt_deg: F64 }
+
+// Returns none if the lander would pass below the floor before its final descent, or be given up.
+fn fly_ahead(briefing: Briefing, now: Situation, leg: Leg) -> Arrival? {
+  lander = briefing.lander
+  var helm = Helm(leg, now.direction), state = now.estimate, fuel_kg = now.gauge_kg
+  for _ in now.ticks..briefing.tick_limit() {
+    if not (state.position.y.abs() <= moon.corridor_m) { return none }
+    command = helm.steer(briefing, state, fuel_kg)
+    (left_kg, gain_m_s) =
+      engine.after_tick(command.thrust_n, lander.dry_kg, fuel_kg, lander.exhaust_m_s())
+
+    // This rounds just as the world does, since a slow turn can magnify the least difference.
+    next = state.after_tick(command.direction.normalize_or_zero() * (gain_m_s / moon.tick_s))
+    if not (briefing.is_final(helm.leg) or next.altitude_m() >= briefing.diversion_floor_m) {
+      return none
+    }
+
+    if next.altitude_m() <= 0.0 {
+      share = state.altitude_m() / (state.altitude_m() - next.altitude_m())
+      return Arrival {
+        state: state.mix(next, share),
+        fuel_kg: fuel_kg + share * (left_kg - fuel_kg),
+        tilt_deg: attitude.tilt_deg(command.direction),
+      }
+    }
+
+    state = next
+    fuel_kg = left_kg
+    helm.count_tick(briefing)
+  }
+
+  none
+}
+
+// The fuel that's left at touchdown, or none if the rehearsal fails. Half of the limits on ground
+// speed and tilt are kept back for the errors.
+pub fn fuel_left_kg(briefing: Briefing, now: Situation, leg: Leg) -> F64? {
+  arrival = try fly_ahead(briefing, now, leg)
+  (lander, site) = (briefing.lander, briefing.sites[leg.site])
+  is_inside = moon.ground_offset(site.center, arrival.state.position).length() <= site.radius_m
+  is_soft = arrival.state.sink_m_s() <= lander.max_sink_m_s
+    and arrival.state.ground_speed_m_s() <= lander.max_ground_speed_m_s / 2.0
+  is_upright = if lander.max_touchdown_tilt_deg is some(limit_deg) {
+    arrival.tilt_deg <= limit_deg / 2.0
+  } else {
+    true
+  }
+
+  if is_inside and is_soft and is_upright { arrival.fuel_kg } else { none }
+}
