@@ -18,7 +18,22 @@ pub type Answer =
   // or fail its rehearsal.
   | no_path
 
-const longest_delay_s = 3600
+// A leg is tried on time, and then later by longer and longer steps, up to an hour.
+const delays_s = list_delays_s()
+
+fn list_delays_s() -> List<Int> {
+  var delays = List<Int>(), delay_s = 0
+  while delay_s <= 3600 {
+    delays.push(delay_s)
+    delay_s += max(delay_s / 10, 1)
+  }
+
+  delays
+}
+
+fn delayed(leg: Leg, delay_s: Int) -> Leg {
+  Leg { ..leg, ticks_left: leg.ticks_left + delay_s * moon.ticks_per_second }
+}
 
 // Returns the fuel that's left at the end of the leg, or none if it can't be flown.
 fn fuel_at_gate_kg(briefing: Briefing, now: Situation, leg: Leg) -> F64? {
@@ -63,16 +78,37 @@ fn cheapest_timing(briefing: Briefing, now: Situation, on_time: Leg) -> Leg? {
     leg.site == on_time.site and fuel_at_gate_kg(briefing, now, leg) is not none
   }
 
-  var best: (Leg, F64)? = none, delay_s = 0
-  while delay_s <= longest_delay_s {
-    leg = Leg { ..on_time, ticks_left: on_time.ticks_left + delay_s * moon.ticks_per_second }
+  var best: (Leg, F64)? = none
+  for delay_s in delays_s {
+    leg = delayed(on_time, delay_s)
     left_kg = fuel_at_gate_kg(briefing, now, leg)
     if best is some((_, best_kg)) and not (left_kg is some(kg) and kg > best_kg) { break }
     if left_kg is some(kg) { best = (leg, kg) }
-    delay_s += max(delay_s / 10, 1)
   }
 
   best?.0
+}
+
+// The timings that are worth predicting for a lander with limits. The cheapest may fail its
+// rehearsal, or burn more in it than a slower one, so the delay goes on for as long as it saves
+// fuel or the forecast can afford it.
+fn timings_with_limits(briefing: Briefing, now: Situation, on_time: Leg) -> List<Leg> {
+  claim every leg in result {
+    leg.site == on_time.site and fuel_at_gate_kg(briefing, now, leg) is not none
+  }
+
+  var legs = List<Leg>(), previous_kg = -F64.infinity(), was_affordable = false
+  for delay_s in delays_s {
+    leg = delayed(on_time, delay_s)
+    left_kg = fuel_at_gate_kg(briefing, now, leg) else continue
+    if not (left_kg > previous_kg or was_affordable) { break }
+    legs.push(leg)
+    previous_kg = left_kg
+    was_affordable = fuel_at_touchdown_kg(briefing, now.estimate, now.gauge_kg, leg) is some(kg)
+      and kg >= briefing.lander.reserve_kg
+  }
+
+  legs
 }
 
 // The legs that would reach this phase's gate, or the next one's, just when the plan does. From the
@@ -92,13 +128,18 @@ fn legs_on_time(briefing: Briefing, current: Leg, site: Int) -> List<Leg> {
 
 // Proposes the cheapest leg that it can find to any of these sites. The first site wins a tie.
 fn propose(briefing: Briefing, now: Situation, sites: [Int]) -> Leg? {
-  sites
-    .flat_map(site => legs_on_time(briefing, now.leg, site))
-    .filter_map(on_time => cheapest_timing(briefing, now, on_time))
-    .min_by(leg => {
-      left_kg = predicted_fuel_kg(briefing, now, leg)
-      if left_kg is some(kg) { -kg } else { F64.infinity() }
-    })
+  on_time = sites.flat_map(site => legs_on_time(briefing, now.leg, site))
+  legs = if briefing.has_limits() {
+    on_time.flat_map(leg => timings_with_limits(briefing, now, leg))
+  } else {
+    on_time.filter_map(leg => cheapest_timing(briefing, now, leg))
+  }
+
+  legs.min_by(leg => if predicted_fuel_kg(briefing, now, leg) is some(kg) {
+    -kg
+  } else {
+    F64.infinity()
+  })
 }
 
 pub fn assess(briefing: Briefing, now: Situation, sites: [Int]) -> Answer {

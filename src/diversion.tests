@@ -197,3 +197,60 @@ test "any one limit brings a rehearsal, unless the route is already too costly" 
   expect assess(Briefing(plan), now, [bela]) is not :accepted(_)
   expect too_far is :too_costly(_) and assess(Briefing(plan), now, [disha]) == too_far
 }
+
+// Tries every delay to both gates, however costly it has become.
+fn most_fuel_left_kg(briefing: Briefing, now: Situation, site: Int) -> F64? {
+  var found_kg = List<F64>()
+  for on_time in legs_on_time(briefing, now.leg, site) {
+    // A slower leg isn't tried just to lighten the lander.
+    cheapest = cheapest_timing(briefing, now, on_time) else continue
+    has_forecast = fuel_at_touchdown_kg(briefing, now.estimate, now.gauge_kg, cheapest) is not none
+    var delay_s = 0
+    while delay_s <= 3600 {
+      leg = Leg { ..on_time, ticks_left: on_time.ticks_left + 4 * delay_s }
+      delay_s += max(delay_s / 10, 1)
+      if not has_forecast and leg.ticks_left > cheapest.ticks_left { break }
+      if fuel_at_gate_kg(briefing, now, leg) is none { continue }
+      forecast_kg = fuel_at_touchdown_kg(briefing, now.estimate, now.gauge_kg, leg) else continue
+      if forecast_kg < briefing.lander.reserve_kg {
+        found_kg.push(forecast_kg)
+      } else if rehearsal.fuel_left_kg(briefing, now, leg) is some(kg) {
+        found_kg.push(kg)
+      }
+    }
+  }
+
+  found_kg.max()
+}
+
+fn expect_best_route(plan: Mission, now: Situation, site: Int) {
+  best_kg = most_fuel_left_kg(Briefing(plan), now, site)
+  match assess(Briefing(plan), now, [site]) {
+    :accepted(route) =>
+      expect route.fuel_left_kg == best_kg and route.fuel_left_kg >= plan.lander.reserve_kg
+    :too_costly(route) =>
+      expect route.fuel_left_kg == best_kg and route.fuel_left_kg < plan.lander.reserve_kg
+    :no_path => expect best_kg is none
+  }
+}
+
+test "with any limit, the search finds as much fuel as trying every delay does" (seed: u16) {
+  plan = samples.invented_with_limits(seed).ideal()
+  flown = flight.fly(plan, 1, 1)
+  for fifth in 0..5 {
+    expect_best_route(plan, flown.samples[flown.samples.size * fifth / 5].on_board, 1)
+  }
+}
+
+test "a route that the forecast can afford is too costly if its rehearsal uses the reserve" {
+  var plan = samples.perfect()
+  plan.lander.max_turn_deg_s = 10.0  // So it overshoots the first hover, which costs fuel.
+  now = at_second(100)
+  route = accepted_route(plan, now, [bela])
+  plan.lander.reserve_kg = mission.Amount(route.fuel_left_kg)
+  expect assess(Briefing(plan), now, [bela]) == :accepted(route)
+  plan.lander.reserve_kg = mission.Amount(route.fuel_left_kg + 1e-9)
+  expect assess(Briefing(plan), now, [bela]) == :too_costly(route)
+  expect fuel_at_touchdown_kg(Briefing(plan), now.estimate, now.gauge_kg, route.leg) is some(kg)
+    and kg > plan.lander.reserve_kg
+}

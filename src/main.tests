@@ -101,3 +101,11 @@ test "budget counts a flight that tipped over as lost" with scenarios {
 test "a diversion whose rehearsal lands too hard is no path" with scenarios {
   expect_golden("no-room-to-brake", "replay m.json 1 --every 10")
 }
+
+test "a leg that fails its rehearsal doesn't hide a slower one" with scenarios {
+  expect_golden("gentler-diversion", "replay m.json 1 --every 3")
+}
+
+test "last chances and predicted margins are rehearsed too" with scenarios {
+  expect_golden("earlier-last-chance", "run m.json --trials 1")
+}
