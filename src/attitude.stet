@@ -14,10 +14,13 @@ pub fn tilt_deg(direction: Vector) -> F64 {
   direction.xy().length().atan2(direction.z).to_degrees().round_to(9)
 }
 
-// A push that has no upward part is beyond any limit.
-pub fn is_within_tilt(push: Vector, max_tilt_deg: Tilt?) -> Bool {
-  limit_deg = max_tilt_deg else return true
-  push.z > 0.0 and push.xy().length() <= push.z * limit_deg.to_radians().tan()
+// The pushes that are within a tilt limit. One that has no upward part never is.
+pub type Cone { slope: F64 }
+
+pub fn Cone.new(limit_deg: Tilt) -> Cone { Cone { slope: limit_deg.to_radians().tan() } }
+
+pub fn Cone.has(self, push: Vector) -> Bool {
+  push.z > 0.0 and push.xy().length() <= push.z * @slope
 }
 
 // Keeps a push's upward part, and shortens its sideways part to fit. Nothing is left of a push that
@@ -25,7 +28,7 @@ pub fn is_within_tilt(push: Vector, max_tilt_deg: Tilt?) -> Bool {
 pub fn limit_tilt(push: Vector, max_tilt_deg: Tilt?) -> Vector {
   limit_deg = max_tilt_deg else return push
   if not (push.z > 0.0) { return Vec3.zero() }
-  (sideways, allowed) = (push.xy().length(), push.z * limit_deg.to_radians().tan())
+  (sideways, allowed) = (push.xy().length(), push.z * Cone(limit_deg).slope)
   if sideways > allowed { Vec3.of(push.xy() * (allowed / sideways), push.z) } else { push }
 }
 

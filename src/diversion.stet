@@ -2,7 +2,6 @@
 //
 // A diversion is one leg, which joins the plan again at a gate above the new site. A search
 // proposes that leg, and `assess` alone decides whether the fuel allows it.
-import ./attitude
 import ./briefing { Briefing, Leg, Situation }
 import ./forecast { fuel_at_touchdown_kg }
 import ./guidance { Path }
@@ -45,8 +44,11 @@ fn fuel_at_gate_kg(briefing: Briefing, now: Situation, leg: Leg) -> F64? {
         briefing.lander,
         Path(now.estimate, briefing.gate(leg), leg.seconds_left()),
         now.gauge_kg,
+      ).is_within_throttle
+      and forecast.keeps_to_tilt(
+        Path(now.estimate, briefing.gate(leg), leg.seconds_left()),
         briefing.phases[leg.phase].max_tilt_deg,
-      ) is forecast.Cost { is_within_throttle: true, is_within_tilt: true, .. }
+      )
   }
 
   if leg.seconds_left() < guidance.shortest_s { return none }
@@ -54,12 +56,13 @@ fn fuel_at_gate_kg(briefing: Briefing, now: Situation, leg: Leg) -> F64? {
   if not (path.lowest_altitude_m() >= briefing.diversion_floor_m) { return none }
 
   // Most paths that are too quick fail at once, so this saves following them.
-  (push, max_tilt_deg) = (path.push_at(0.0), briefing.max_tilt_deg(leg))
-  if not forecast.can_push(briefing.lander, now.gauge_kg, push.length()) { return none }
-  if not attitude.is_within_tilt(push, max_tilt_deg) { return none }
+  if not forecast.can_push(briefing.lander, now.gauge_kg, path.push_at(0.0).length()) {
+    return none
+  }
 
-  cost = forecast.path_cost(briefing.lander, path, now.gauge_kg, max_tilt_deg)
-  if cost.is_within_throttle and cost.is_within_tilt { cost.fuel_left_kg } else { none }
+  if not forecast.keeps_to_tilt(path, briefing.max_tilt_deg(leg)) { return none }
+  cost = forecast.path_cost(briefing.lander, path, now.gauge_kg)
+  if cost.is_within_throttle { cost.fuel_left_kg } else { none }
 }
 
 // The forecast, unless it's affordable and the lander has limits. Then a rehearsal decides.

@@ -12,7 +12,6 @@ const slices = 16  // for each path
 pub data Cost {
   fuel_left_kg: F64,  // This is negative by the shortfall, if there isn't enough.
   is_within_throttle: Bool,
-  is_within_tilt: Bool,
 }
 
 fn mass_kg(lander: Lander, fuel_kg: F64) -> F64 { lander.dry_kg + max(fuel_kg, 0.0) }
@@ -28,22 +27,34 @@ pub fn can_push(lander: Lander, fuel_kg: F64, push_m_s2: F64) -> Bool {
   lander.throttle.min_n <= push_m_s2 * mass_kg(lander, fuel_kg) <= lander.throttle.max_n
 }
 
-pub fn path_cost(lander: Lander, path: Path, fuel_kg: F64, max_tilt_deg: Tilt? = none) -> Cost {
+// Looks at the same moments as the check on the throttle: both ends, and the middle of each slice.
+pub fn keeps_to_tilt(path: Path, max_tilt_deg: Tilt?) -> Bool {
+  limit_deg = max_tilt_deg else return true
+  cone = attitude.Cone(limit_deg)
+  if not (cone.has(path.push_at(0.0)) and cone.has(path.push_at(path.seconds))) { return false }
   slice_s = path.seconds / F64(slices)
-  (first, last) = (path.push_at(0.0), path.push_at(path.seconds))
-  var left_kg = fuel_kg, is_within_throttle = can_push(lander, fuel_kg, first.length())
-  var is_within_tilt = [first, last].all(push => attitude.is_within_tilt(push, max_tilt_deg))
   for slice in 0..slices {
-    push = path.push_at((F64(slice) + 0.5) * slice_s)
-    push_m_s2 = push.length()
+    if not cone.has(path.push_at((F64(slice) + 0.5) * slice_s)) { return false }
+  }
+
+  true
+}
+
+pub fn path_cost(lander: Lander, path: Path, fuel_kg: F64) -> Cost {
+  slice_s = path.seconds / F64(slices)
+  var left_kg = fuel_kg, is_within_throttle = can_push(lander, fuel_kg, path.push_at(0.0).length())
+  for slice in 0..slices {
+    push_m_s2 = path.push_at((F64(slice) + 0.5) * slice_s).length()
     used_kg = burned_kg(lander, left_kg, push_m_s2, slice_s)
     if not can_push(lander, left_kg - used_kg / 2.0, push_m_s2) { is_within_throttle = false }
-    if not attitude.is_within_tilt(push, max_tilt_deg) { is_within_tilt = false }
     left_kg -= used_kg
   }
 
-  if not can_push(lander, left_kg, last.length()) { is_within_throttle = false }
-  Cost { fuel_left_kg: left_kg, is_within_throttle, is_within_tilt }
+  if not can_push(lander, left_kg, path.push_at(path.seconds).length()) {
+    is_within_throttle = false
+  }
+
+  Cost { fuel_left_kg: left_kg, is_within_throttle }
 }
 
 // A lander that's directly above its site.
@@ -112,19 +123,24 @@ fn after_final_descent_kg(briefing: Briefing, top: Descent) -> F64? {
 // Returns none if one of those would leave the throttle range or its tilt limit, or if there will
 // be no touchdown while the engine burns.
 pub fn fuel_at_touchdown_kg(briefing: Briefing, estimate: State, fuel_kg: F64, leg: Leg) -> F64? {
-  // No fuel is promised unless a path for each phase has passed the checks on throttle and tilt.
+  // No fuel is promised unless a path for each phase has passed the check on the throttle range.
   claim if result is not none {
     path_cost.calls.size >= briefing.phases.size - leg.phase
-      and every path_cost returned cost { cost.is_within_throttle and cost.is_within_tilt }
+      and every path_cost returned cost { cost.is_within_throttle }
   }
 
-  // Each is checked for this lander and that phase's tilt limit, with the fuel that's predicted to
-  // be left by then.
-  claim before path_cost(lander, _, start_kg, max_tilt_deg) {
+  // Each is checked for this lander, with the fuel that's predicted to be left by then.
+  claim before path_cost(lander, _, start_kg) {
     identical(lander, briefing.lander)
-      and briefing.phases.get(leg.phase + path_cost.calls.size) is some(phase)
-      and identical(max_tilt_deg, phase.max_tilt_deg)
       and identical(start_kg, path_cost.calls.last()?.result?.fuel_left_kg else fuel_kg)
+  }
+
+  // The same path has passed the check on its own phase's tilt limit.
+  claim before path_cost(_, costed, _) {
+    last keeps_to_tilt(checked, limit_deg) returned true
+      and identical(checked, costed)
+      and briefing.phases.get(leg.phase + path_cost.calls.size) is some(its)
+      and identical(limit_deg, its.max_tilt_deg)
   }
 
   var state = estimate, left_kg = fuel_kg
@@ -132,8 +148,9 @@ pub fn fuel_at_touchdown_kg(briefing: Briefing, estimate: State, fuel_kg: F64, l
     next = if phase == leg.phase { leg } else { briefing.leg(leg.site, phase) }
     gate = briefing.gate(next)
     path = Path(state, gate, next.seconds_left())
-    cost = path_cost(briefing.lander, path, left_kg, briefing.max_tilt_deg(next))
-    if not (cost.is_within_throttle and cost.is_within_tilt) { return none }
+    if not keeps_to_tilt(path, briefing.max_tilt_deg(next)) { return none }
+    cost = path_cost(briefing.lander, path, left_kg)
+    if not cost.is_within_throttle { return none }
     left_kg = cost.fuel_left_kg
     state = gate
   }

@@ -134,9 +134,9 @@ test "a path is beyond a tilt limit if either of its ends is, or if it has to pu
 
   // Climbing, it leans 28 degrees at first and 50 at last. Sinking, it's the other way round.
   aside = Path(still, State { ..still, position: vec3(20.0, 0.0, each(90.0, 110.0)) }, 10.0)
-  expect path_cost(lander, aside, 100.0, 51.0).is_within_tilt
-  expect not path_cost(lander, aside, 100.0, 49.0).is_within_tilt
+  expect keeps_to_tilt(aside, 51.0)
+  expect not keeps_to_tilt(aside, 49.0)
   dive = Path(still, State { ..still, position: vec3(0.0, 0.0, 70.0) }, 10.0)
-  expect not path_cost(lander, dive, 100.0, 89.0).is_within_tilt
-  expect path_cost(lander, dive, 100.0).is_within_tilt
+  expect not keeps_to_tilt(dive, 89.0)
+  expect keeps_to_tilt(dive, none)
 }
