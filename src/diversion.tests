@@ -254,3 +254,13 @@ test "a route that the forecast can afford is too costly if its rehearsal uses t
   expect fuel_at_touchdown_kg(Briefing(plan), now.estimate, now.gauge_kg, route.leg) is some(kg)
     and kg > plan.lander.reserve_kg
 }
+
+test "in the second example, the search finds as much fuel as trying every delay does" {
+  plan = samples.limited().without_hazards()
+  flown = flight.fly(plan, 1, 1)
+  for second in [1, 700, 805, 861, 980, 1011, 1035, 1046, 1050] {
+    for site in [bela, charu, disha] {
+      expect_best_route(plan, flown.samples[second].on_board, site)
+    }
+  }
+}

@@ -65,3 +65,11 @@ test "a limit on the tilt at touchdown is from 1 to 89 degrees" {
   expect complaint(part, part + `, "max_touchdown_tilt_deg": ` + each("0.99", "89.01"))
     == `"lander.max_touchdown_tilt_deg": must be from 1 to 89`
 }
+
+test "the second example is the first, with limits" {
+  var plan = Mission { ..samples.example(), name: samples.limited().name }
+  plan.lander.max_turn_deg_s = 10.0
+  plan.lander.max_touchdown_tilt_deg = 10.0
+  for edit phase in plan.phases[2..] { phase.max_tilt_deg = 30.0 }
+  expect plan == samples.limited()
+}

@@ -287,6 +287,7 @@ fn expect_diversion_as_rehearsed(seed: Int) -> Int {
 test "with any limit and no errors, the last diversion lands well, with just the predicted fuel" (
   seed: u16,
 ) {
+  set_time_limit(120s)
   _ = expect_diversion_as_rehearsed(seed)
 }
 

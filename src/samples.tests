@@ -9,6 +9,13 @@ pub fn example() -> Mission {
   mission.parse(example_json) catch e { panic("{e}") }
 }
 
+const limited_json: Str = embed "../examples/kalpana-limited.json"
+
+// The second example, which has limits on tilt and turning.
+pub fn limited() -> Mission {
+  mission.parse(limited_json) catch e { panic("{e}") }
+}
+
 const golden_files = embed "golden/"
 
 pub fn golden(name: Str) -> Text {

@@ -7,7 +7,8 @@ fn chance_at(plan: Mission, site: Int, trial: Int = 1) -> LastChance? {
 }
 
 test "a hazard that's seen at the last chance is escaped, and one that's seen just after isn't" {
-  var plan = samples.example().without_hazards()
+  var plan = each(samples.example(), samples.limited()).without_hazards()
+  plan.errors.hazard_camera.range_m = 1e7  // With limits, Disha's last chance is kilometers out.
   plan.sites = [plan.sites[0], plan.sites[each(1, 2, 3)]]
   trial = each(1..=3)
   chance = chance_at(plan, 1, trial) else panic("every site is affordable at first")
@@ -89,4 +90,9 @@ test "for any mission, there's a last chance just when a hazard could really be 
   visible_below_m = if chance is some(it) { it.altitude_m + 1e-6 } else { 1e7 }
   flown = flight.fly(with_crater(plan, 0, Amount(visible_below_m), radius_m: 1.0), 1, seed)
   expect (flown.ending.site == 1) == (chance is not none)
+}
+
+test "limits on tilt and turning raise Charu's last chance from 29 m to over 100" {
+  expect chance_at(samples.perfect(), 2) is some(free) and free.altitude_m.round() == 29.0
+  expect chance_at(samples.limited().ideal(), 2) is some(limited) and limited.altitude_m > 100.0
 }

@@ -15,6 +15,12 @@ sed -n '/^Trial /,$p' report > worst
 "$PROGRAM" budget mission.json --trials 50 > budget
 grep -q '^  all errors and hazards' budget
 
+# The second example's thousand trials, with all their rehearsals.
+cp "$(dirname "$0")/../examples/kalpana-limited.json" limited.json
+"$PROGRAM" run limited.json > limited
+grep -q '^  total  *1,000$' limited
+grep -q '^  tipped over ' limited
+
 # The most trials that a run allows, of a drop that's over in a second.
 cat > drop.json <<'END'
 {
