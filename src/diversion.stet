@@ -152,6 +152,21 @@ pub fn assess(briefing: Briefing, now: Situation, sites: [Int]) -> Answer {
       and route.fuel_left_kg >= briefing.lander.reserve_kg
   }
 
+  // With no limits, that's the forecast. With any, the forecast has to leave the reserve too, and
+  // the route has passed a rehearsal, which gives its fuel.
+  spec is_unlimited = briefing.lander.max_turn_deg_s is none
+    and briefing.lander.max_touchdown_tilt_deg is none
+    and every phase in briefing.phases { phase.max_tilt_deg is none }
+  claim if result is :accepted(route) {
+    fuel_at_touchdown_kg(briefing, now.estimate, now.gauge_kg, route.leg) is some(forecast_kg)
+      and forecast_kg >= briefing.lander.reserve_kg
+      and if is_unlimited {
+        forecast_kg == route.fuel_left_kg
+      } else {
+        rehearsal.fuel_left_kg(briefing, now, route.leg) == route.fuel_left_kg
+      }
+  }
+
   // It only goes where it was asked to, and never by a leg that can't be flown.
   claim if result is :accepted(route) {
     sites.has(route.leg.site) and fuel_at_gate_kg(briefing, now, route.leg) is not none

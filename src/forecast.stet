@@ -145,6 +145,8 @@ pub fn fuel_at_touchdown_kg(briefing: Briefing, estimate: State, fuel_kg: F64, l
 
   var state = estimate, left_kg = fuel_kg
   for phase in leg.phase..briefing.phases.size {
+    invariant path_cost.calls.size == phase - leg.phase
+
     next = if phase == leg.phase { leg } else { briefing.leg(leg.site, phase) }
     gate = briefing.gate(next)
     path = Path(state, gate, next.seconds_left())

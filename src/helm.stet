@@ -15,6 +15,8 @@ pub type Helm {
   pub readonly direction: Vector,  // the way that the lander points now
   planned: Planned? = none,        // for this leg
 }
+  // Nothing else turns the lander, so a turn carries on across phases and diversions.
+  claim every method except [steer] { identical(@direction, old @direction) }
 
 pub fn Helm.new(leg: Leg, direction: Vector) -> Helm { Helm { leg, direction } }
 
@@ -39,6 +41,14 @@ pub fn Helm.count_tick(edit self, briefing: Briefing) {
 // Replans, and returns the command for the next tick.
 pub fn Helm.steer(edit self, briefing: Briefing, estimate: State, fuel_kg: F64) -> Command {
   claim @leg == old @leg
+
+  // The engine burns in the direction that one tick's turn leads to, at this lander's rate.
+  claim attitude.turn.calls.size == 1
+  claim last attitude.turn(from, _, rate) returned turned
+    and identical(from, old @direction)
+    and identical(rate, briefing.lander.max_turn_deg_s)
+    and identical(@direction, turned)
+    and identical(result.direction, turned)
 
   lander = briefing.lander
   push = @replan(briefing, estimate)

@@ -5,6 +5,7 @@ import ./forecast
 import ./helm { Helm }
 import ./moon { State }
 import ./navigation { Navigator }
+import ./rehearsal
 import ./signals { Command, Readings }
 
 pub type Happening = saw_hazard(site: Int) | asked_to_divert(Answer)
@@ -64,7 +65,15 @@ pub fn Pilot.observe(edit self, readings: Readings) {
       and kg >= @briefing.lander.reserve_kg
   }
 
-  claim identical(@briefing, old @briefing)
+  // With any limit, so does a rehearsal from just where the lander is, and the way that it points.
+  claim if @helm.leg.site != old @helm.leg.site and @briefing.has_limits() {
+    last diversion.assess(_, now, _) returned :accepted(_)
+      and identical(Situation { ..now, leg: @helm.leg }, @situation())
+      and rehearsal.fuel_left_kg(@briefing, now, @helm.leg) is some(kg)
+      and kg >= @briefing.lander.reserve_kg
+  }
+
+  claim identical(@briefing, old @briefing) and identical(@helm.direction, old @helm.direction)
 
   @navigator.update(readings)
   @fuel_kg = readings.fuel_kg

@@ -45,6 +45,18 @@ fn fly_ahead(briefing: Briefing, now: Situation, leg: Leg) -> Arrival? {
 // The fuel that's left at touchdown, or none if the rehearsal fails. Half of the limits on ground
 // speed and tilt are kept back for the errors.
 pub fn fuel_left_kg(briefing: Briefing, now: Situation, leg: Leg) -> F64? {
+  claim if result is some(kg) {
+    fly_ahead(briefing, now, leg) is some(end)
+      and identical(kg, end.fuel_kg)
+      and moon.ground_offset(briefing.sites[leg.site].center, end.state.position).length()
+        <= briefing.sites[leg.site].radius_m
+      and -end.state.velocity.z <= briefing.lander.max_sink_m_s
+      and end.state.velocity.xy().length() <= briefing.lander.max_ground_speed_m_s / 2.0
+      and if briefing.lander.max_touchdown_tilt_deg is some(most_deg) {
+        end.tilt_deg <= most_deg / 2.0
+      }
+  }
+
   arrival = try fly_ahead(briefing, now, leg)
   (lander, site) = (briefing.lander, briefing.sites[leg.site])
   is_inside = moon.ground_offset(site.center, arrival.state.position).length() <= site.radius_m
