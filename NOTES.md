@@ -3,6 +3,7 @@
 ## Open questions
 - In a mission with a limit on tilt or turning, should a slower leg be tried just to lighten the lander for a later phase that's beyond the throttle range? Slower legs were asked for only where the tilt check, the floor or the touchdown fails, so here it isn't.
 - Which way does the lander point for the first row of the predicted margins, at 0 s? Here it points along its first push toward the primary site, and has to turn from there.
+- Should the search give up on slower legs after some number of failed rehearsals? Here it doesn't, since a failure may hide no slower leg. So a mission whose rehearsals all fail can take thousands of times as long as one with no limits.
 
 ## Rules that must always hold
 1. Guidance knows only what the sensors have told it. It never sees the true state, or a hazard that the camera hasn't seen.
@@ -27,9 +28,8 @@
 - A diversion flies to the gate of this phase or the next, above the new site, and never arrives sooner than the plan would have, or more than an hour later. From the final descent it goes back up to the last gate. Its fuel is counted in the phase whose gate it flies to.
 - A route that fails the check on the throttle range doesn't hide another gate or site that passes. A slower leg isn't tried just to lighten the lander for a later phase. The final descent isn't held to that check, but to the next rule.
 - A diversion is refused, as having no path, if the lander wouldn't then come down. That's when its lowest throttle exceeds its weight and slows it below 0.2 m/s in the final descent, or that descent is still unsteady after ten minutes.
-- With any limit on tilt or turning, a route that passes those checks and is affordable is rehearsed, and the fuel that this leaves is its prediction. It's "no path" unless it keeps to the floor until the final descent, and touches down inside the site, within the sink limit and half the limits on ground speed and tilt. Slower legs are tried too, and the most fuel left wins.
 - A rehearsal is held to the floor at the end of each quarter second. It runs dry, and is given up, just as a flight would.
-- A mission with none of those limits has no rehearsal. Its prediction ignores the touchdown speed, and holds only the diversion's own leg to the floor.
+- A mission with no limit on tilt or turning has no rehearsal. Its prediction ignores the touchdown speed, and holds only the diversion's own leg to the floor.
 - A diversion's predicted fuel needs no allowance beyond the reserve. So one that's accepted right at the reserve, with no rehearsal, can use a little of it, even with no errors.
 - With no affordable diversion, the lander carries on to its site, and keeps asking once a second.
 - The site that leaves the most fuel is chosen, and the first listed wins a tie.
