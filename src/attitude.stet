@@ -6,7 +6,11 @@ import ./moon { Vector }
 pub const upright = vec3(0.0, 0.0, 1.0)
 
 // The engine burns even when no push is wanted, so it has to point somewhere.
-pub fn along(push: Vector) -> Vector { push.normalize() else upright }
+pub fn along(push: Vector) -> Vector {
+  // The square of a tiny push has too few digits to give a unit vector, which a turn relies on.
+  scaled = if push.length_squared() < 1e-300 { push * 1e200 } else { push }
+  scaled.normalize() else upright
+}
 
 // The angle from upright. It's rounded, or else a lander that's held at a limit would measure a
 // hair beyond it about half of the time.

@@ -40,3 +40,9 @@ test "a turn goes the shortest way, as far as a tick allows" (one: [Part; 3], ot
     expect turn(from, toward, none) == toward
   }
 }
+
+test "a push that has gone wild still leaves the lander pointing somewhere" {
+  wild = [0.0, 1.0, 1e-320, -1e-160, 1e200, F64.infinity(), F64.nan()]
+  push = limit_tilt(vec3(each(wild), 0.0, each(wild)), each(none, 30.0))
+  expect turn(upright, along(push), each(0.1, 720.0)).length().is_near(1.0, 1e-12)
+}
