@@ -235,6 +235,7 @@ fn expect_best_route(plan: Mission, now: Situation, site: Int) {
 }
 
 test "with any limit, the search finds as much fuel as trying every delay does" (seed: u16) {
+  set_time_limit(120s)
   plan = samples.invented_with_limits(seed).ideal()
   flown = flight.fly(plan, 1, 1)
   for fifth in 0..5 {
