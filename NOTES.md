@@ -1,9 +1,7 @@
 # Notes
 
 ## Open questions
-- In a mission with a limit on tilt or turning, should a slower leg be tried just to lighten the lander for a later phase that's beyond the throttle range? Slower legs were asked for only where the tilt check, the floor or the touchdown fails, so here it isn't.
-- Which way does the lander point for the first row of the predicted margins, at 0 s? Here it points along its first push toward the primary site, and has to turn from there.
-- Should the search give up on slower legs after some number of failed rehearsals? Here it doesn't, since a failure may hide no slower leg. So a mission whose rehearsals all fail can take thousands of times as long as one with no limits.
+- What should the lander do if the preferred site hasn't been ruled out, but is too costly or has no path? The ticket says only that it diverts there, which rules 3, 7 and 10 forbid. Here it chooses in that same second as if it had no preference, since waiting for the preferred site could leave it on a hazard that it could have escaped. So it may pass over a preferred site that would have had a path a few seconds later.
 
 ## Rules that must always hold
 1. Guidance knows only what the sensors have told it. It never sees the true state, or a hazard that the camera hasn't seen.
@@ -17,6 +15,8 @@
 9. The lander never turns faster than its limit. Once it's within a phase's tilt limit, it stays within it throughout that phase.
 10. With any limit on tilt or turning, and no errors, the last diversion accepted ends in a soft, upright touchdown inside its site, with the predicted fuel.
 11. Those limits cost a mission that has none of them nothing, in its reports or its speed.
+12. A preference never starts a diversion. The lander leaves its target only once that has been ruled out.
+13. Preferred sites cost a mission that names none nothing, in its reports or its speed.
 
 ## Other rules
 - The engine burns from the start until touchdown or an empty tank. It can't be switched off to coast.
@@ -26,13 +26,15 @@
 - A phase ends on time, whether or not its gate was reached.
 - The hazard camera is read once a second, from 1 s on, so no diversion or last chance comes sooner. One hazard seen rules out its whole site for the rest of the flight, and any other site that it reaches into, even a large one whose center is clear. Sites may overlap.
 - A diversion flies to the gate of this phase or the next, above the new site, and never arrives sooner than the plan would have, or more than an hour later. From the final descent it goes back up to the last gate. Its fuel is counted in the phase whose gate it flies to.
-- A route that fails the check on the throttle range doesn't hide another gate or site that passes. A slower leg isn't tried just to lighten the lander for a later phase. The final descent isn't held to that check, but to the next rule.
+- A route that fails the check on the throttle range doesn't hide another gate or site that passes. A slower leg isn't tried just to lighten the lander for a later phase, with or without limits on tilt and turning. The final descent isn't held to that check, but to the next rule.
 - A diversion is refused, as having no path, if the lander wouldn't then come down. That's when its lowest throttle exceeds its weight and slows it below 0.2 m/s in the final descent, or that descent is still unsteady after ten minutes.
 - A rehearsal is held to the floor at the end of each quarter second. It runs dry, and is given up, just as a flight would.
+- The search doesn't give up on slower legs, however many rehearsals have failed.
+- For the first row of the predicted margins, at 0 s, the lander points along its first push toward the primary site, and has to turn from there.
 - A mission with no limit on tilt or turning has no rehearsal. Its prediction ignores the touchdown speed, and holds only the diversion's own leg to the floor.
 - A diversion's predicted fuel needs no allowance beyond the reserve. So one that's accepted right at the reserve, with no rehearsal, can use a little of it, even with no errors.
 - With no affordable diversion, the lander carries on to its site, and keeps asking once a second.
-- The site that leaves the most fuel is chosen, and the first listed wins a tie.
+- Each time that the lander asks, it takes the preferred site if that hasn't been ruled out and a diversion there is accepted. Otherwise the site that leaves the most fuel is chosen, and the first listed wins a tie. If every site is refused, a replay names the cheapest, preferred or not.
 - The first of these that applies is the outcome: never reached the ground, crashed (out of fuel, or under power), tipped over, started below the ground, on a hazard, outside the site, used the reserve, safe. A value that's exactly at its limit passes.
 - A landing that uses the reserve isn't safe. It isn't lost either, even if its tank is empty.
 - A trial whose start error puts it below the ground isn't flown, and its mission isn't refused. It stays in the totals as a failure, and has no touchdown.
