@@ -156,10 +156,13 @@ pub data Mission {
   final_descent_m_s: Positive,  // After the last phase, the lander sinks at this rate.
   diversion_floor_m: Amount,    // No diversion may be planned to pass below this altitude.
   sites: Sites,
+  preferred_site: Name? = none,  // the first choice for a diversion
   errors: Errors = Errors {},
 }
   where phases.all(phase => phase.to.altitude_m > diversion_floor_m),
-    "diversion_floor_m must be below the end of every phase"
+    "diversion_floor_m must be below the end of every phase",
+    preferred_site is none or sites[1..].any(site => site.name == preferred_site),
+    "preferred_site must be the name of a listed site other than the primary one"
 
 pub Throttle is Json
 pub Lander is Json

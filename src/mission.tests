@@ -66,6 +66,21 @@ test "a limit on the tilt at touchdown is from 1 to 89 degrees" {
     == `"lander.max_touchdown_tilt_deg": must be from 1 to 89`
 }
 
+fn complaint_about_preferring(value: Str) -> Text {
+  complaint(`"sites":`, `"preferred_site": ` + value + `, "sites":`)
+}
+
+test "a preferred site is exactly the name of a site other than the primary one" {
+  expect complaint_about_preferring(each(`"Bela"`, `"Disha"`)) == "nothing"
+  expect complaint_about_preferring(each(`"Asha"`, `"charu"`, `"Charu "`, `"Char"`, `"a crater"`))
+    .ends_with("preferred_site must be the name of a listed site other than the primary one")
+}
+
+test "a preferred site that isn't a name at all is refused, with its place" {
+  expect complaint_about_preferring(each(`""`, `"a\nb"`, "2", `["Charu"]`))
+    .starts_with(`"preferred_site"`)
+}
+
 test "the second example is the first, with limits" {
   var plan = Mission { ..samples.example(), name: samples.limited().name }
   plan.lander.max_turn_deg_s = 10.0
