@@ -12,6 +12,7 @@ pub data Briefing {
   final_descent_m_s: Positive,
   diversion_floor_m: F64,
   sites: List<Target>,
+  preferred_site: Int?,  // an index into the sites
   errors: Errors,
 }
 
@@ -23,6 +24,7 @@ pub fn Briefing.new(plan: Mission) -> Briefing {
     final_descent_m_s: plan.final_descent_m_s,
     diversion_floor_m: plan.diversion_floor_m,
     sites: plan.sites.map(site => Target { center: site.center(), radius_m: site.radius_m }),
+    preferred_site: plan.sites.find_where(site => site.name == plan.preferred_site),
     errors: plan.errors,
   }
 }

@@ -189,3 +189,14 @@ pub fn assess(briefing: Briefing, now: Situation, sites: [Int]) -> Answer {
     :too_costly(route)
   }
 }
+
+// Takes the preferred site if it's one of these, and a diversion there is accepted. Otherwise the
+// preference counts for nothing, so that it can't keep the lander over a hazard.
+pub fn choose(briefing: Briefing, now: Situation, sites: [Int]) -> Answer {
+  if briefing.preferred_site is some(site) and sites.has(site) {
+    answer = assess(briefing, now, [site])
+    if answer is :accepted(_) { return answer }
+  }
+
+  assess(briefing, now, sites)
+}

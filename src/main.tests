@@ -109,3 +109,41 @@ test "a leg that fails its rehearsal doesn't hide a slower one" with scenarios {
 test "last chances and predicted margins are rehearsed too" with scenarios {
   expect_golden("earlier-last-chance", "run m.json --trials 1")
 }
+
+test "a lander diverts to the preferred site, though another would leave more fuel" with scenarios {
+  expect_golden("trusted-backup", "replay m.json 1 --every 10")
+}
+
+test "a lander with limits diverts to the preferred site too" with scenarios {
+  expect_golden("farthest-backup", "replay m.json 1 --every 10")
+}
+
+test "a preferred site that's ruled out in the same second is passed over" with scenarios {
+  expect_golden("both-ruled-out", "replay m.json 1 --every 10")
+}
+
+test "a preferred site that's ruled out on the way is left for the cheapest" with scenarios {
+  expect_golden("ruled-out-on-the-way", "replay m.json 1 --every 10")
+}
+
+test "a hazard at another site starts no diversion to the preferred one" with scenarios {
+  expect_golden("hazard-elsewhere", "replay m.json 1 --every 20")
+}
+
+test "a run's trials divert to the preferred site" with scenarios {
+  expect_golden("twenty-preferring", "run m.json --trials 20")
+}
+
+test "preferring an unlisted site, or the primary one, is a wrong mission" with scenarios {
+  (name, arguments) = each((`"charu"`, "run m.json"), (`"Asha"`, "replay m.json 1"))
+  with_tool(() => {
+    field = `"preferred_site": `
+    write_file(
+      "m.json",
+      samples.golden("trusted-backup.json").replace(field + `"Charu"`, field + name),
+    )
+    expect run_command(arguments) == refusal(
+      "m.json: preferred_site must be the name of a listed site other than the primary one"
+    )
+  })
+}

@@ -100,7 +100,7 @@ fn Pilot.rule_out(edit self, sites: [Int]) {
 fn Pilot.try_to_divert(edit self) {
   others =
     List.filled_by(@briefing.sites.size, site => site).filter(site => not @ruled_out.has(site))
-  answer = diversion.assess(@briefing, @situation(), others)
+  answer = diversion.choose(@briefing, @situation(), others)
   if answer is :accepted(route) { @helm.begin(route.leg) }
 
   // It asks again each second, and only the first of a run of refusals is worth noting.

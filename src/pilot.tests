@@ -295,3 +295,48 @@ test "many invented missions with limits do divert, and some twice" {
   counts = List.filled_by(100, seed => expect_diversion_as_rehearsed(seed))
   expect counts.count(it => it > 0) > 25 and counts.has(2)
 }
+
+fn preferring(plan: Mission, site: Int) -> Mission {
+  Mission { ..plan, preferred_site: plan.sites[site].name }
+}
+
+test "a preferred site that's too costly, or has no path, doesn't keep a lander over a hazard" {
+  var plan = with_crater(samples.perfect(), 0, 200.0)
+  is_too_far_to_fly = each(false, true)
+  if is_too_far_to_fly { plan.sites[3].downrange_m = 5e6 }
+  flown = flight.fly(preferring(plan, 3), 1, 1)
+  now = flight.fly(plan.without_hazards(), 1, 1).samples[flown.log[0].second].on_board
+  refusal = diversion.assess(Briefing(plan), now, [3])
+  expect refusal is not :accepted(_) and (refusal == :no_path) == is_too_far_to_fly
+  expect flown == flight.fly(plan, 1, 1) and outcome_of(plan, flown) == :safe
+}
+
+test "when every site is too costly, the refusal names the cheapest, preferred or not" {
+  var plan = with_crater(samples.perfect(), 0, 40.0)
+  plan.lander.reserve_kg = 40.0
+  flown = flight.fly(preferring(plan, each(1, 2, 3)), 1, 1)
+  expect flown.log[1].happening is :asked_to_divert(:too_costly(route)) and route.leg.site == 1
+  expect flown == flight.fly(plan, 1, 1)
+}
+
+test "a preferred site that was refused is taken at the next hazard, and not before" {
+  var plan = preferring(samples.perfect(), 2)
+  plan.sites[3].downrange_m = 180.0  // So Disha is next to Bela, and cheaper than Charu.
+  plan.sites[3].crossrange_m = 90.0
+  var (pilot, world) = flown_for(plan, 1020)
+  for _ in 0..4 { fly_tick(edit pilot, edit world, [0], -12.0) }
+  expect pilot.helm.leg.site == 1
+  for _ in 0..8 { fly_tick(edit pilot, edit world, [], 0.0) }
+  expect pilot.helm.leg.site == 1
+  expect diversion.assess(Briefing(plan), pilot.situation(), [2]) is :accepted(_)
+  for _ in 0..4 { fly_tick(edit pilot, edit world, [1], 0.0) }
+  expect pilot.helm.leg.site == 2
+}
+
+test "a preferred site that was ruled out earlier is passed over, though it's out of sight" {
+  var (pilot, world) = flown_for(preferring(samples.perfect(), 2), 980)
+  for _ in 0..4 { fly_tick(edit pilot, edit world, [2], 0.0) }
+  expect pilot.helm.leg.site == 0
+  for _ in 0..4 { fly_tick(edit pilot, edit world, [0], 0.0) }
+  expect pilot.helm.leg.site == 1
+}
