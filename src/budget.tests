@@ -108,3 +108,16 @@ test "a row whose trials are all lost has no mean" {
   crash = outcome.judge(plan, flight.fly(plan, 14, 3).ending)
   expect extra_fuel_cells(ideal, [crash, crash]) == ("-", "failed", "failed")
 }
+
+test "the rows with hazards divert to the preferred site, and the others don't change" {
+  plan = samples.with_crater(samples.example().without_hazards(), 0, 200.0)
+  preferring = Mission { ..plan, preferred_site: "Charu" }
+  only_charu = Mission { ..plan, sites: [plan.sites[0], plan.sites[2]] }
+  (usual, text) = (budget(plan, 1, 2), budget(preferring, 1, 2))
+  expect cells(text, "hazards alone") == cells(budget(only_charu, 1, 2), "hazards alone")
+  for label in ["hazards alone", "all errors and hazards"] {
+    expect cells(text, label) != cells(usual, label)
+  }
+
+  expect cells(text, "all errors") == cells(usual, "all errors")
+}

@@ -340,3 +340,78 @@ test "a preferred site that was ruled out earlier is passed over, though it's ou
   for _ in 0..4 { fly_tick(edit pilot, edit world, [0], 0.0) }
   expect pilot.helm.leg.site == 1
 }
+
+// An invented mission with two more sites, any of which may have a crater, and a preferred site.
+fn invented_with_preference(seed: Int) -> Mission {
+  var rng = random.stream(seed, 2)
+  var plan = if seed % 2 == 0 { samples.invented(seed) } else { samples.invented_with_limits(seed) }
+  for name in ["Third", "Fourth"] {
+    plan.sites.push(mission.Site {
+      name,
+      downrange_m: mission.Offset(5.0 * 2.0.powi(rng.below(12))),
+      crossrange_m: mission.Crossrange(F64(rng.below(20))),
+      radius_m: 1.0,
+    })
+  }
+
+  first_seen_m = plan.sites[0].hazards[0].visible_below_m
+  for site in 1..4 {
+    if rng.below(3) > 0 { continue }
+    plan = with_crater(plan, site, Amount(first_seen_m * 2.0.powi(1 - rng.below(3))), radius_m: 1.0)
+  }
+
+  preferring(plan, 1 + rng.below(3))
+}
+
+type Choice = preferred | dearer_preferred | another
+
+// Goes through a flight second by second, asks about each site by itself, and expects the target
+// that the rules give. Returns the kind of each diversion.
+fn expect_choices_as_ruled(seed: Int) -> List<Choice> {
+  plan = invented_with_preference(seed)
+  briefing = Briefing(Mission { ..plan, preferred_site: none })
+  flown = flight.fly(plan, 1, 1)
+  var choices = List<Choice>(), is_ruled_out = [false; 4]
+  for second in 1..flown.samples.size {
+    for entry in flown.log {
+      if entry.second == second and entry.happening is :saw_hazard(site) {
+        is_ruled_out[site] = true
+      }
+    }
+
+    // A sample is taken after any diversion, so the leg before it comes from a second earlier.
+    var helm = Helm(flown.samples[second - 1].on_board.leg, flown.samples[second].direction)
+    for _ in 0..4 { helm.count_tick(briefing) }
+    now = Situation { ..flown.samples[second].on_board, leg: helm.leg }
+    var routes = List<Route>()
+    for site in 0..4 {
+      if not is_ruled_out[now.leg.site] or is_ruled_out[site] { continue }
+      if diversion.assess(briefing, now, [site]) is :accepted(route) { routes.push(route) }
+    }
+
+    cheapest = routes.min_by(route => -route.fuel_left_kg)
+    preferred = routes.first_where(route => plan.sites[route.leg.site].name == plan.preferred_site)
+    expect flown.samples[second].on_board.leg == (preferred?.leg else cheapest?.leg else now.leg)
+    if preferred is not none {
+      choices.push(if preferred == cheapest { :preferred } else { :dearer_preferred })
+    } else if cheapest is not none {
+      choices.push(:another)
+    }
+  }
+
+  choices
+}
+
+test "a lander leaves only a ruled-out target, for the preferred site or else the cheapest" (
+  seed: u16,
+) {
+  set_time_limit(120s)
+  _ = expect_choices_as_ruled(seed)
+}
+
+test "invented missions with a preferred site make every kind of choice, and some divert twice" {
+  set_time_limit(120s)
+  flights = List.filled_by(100, seed => expect_choices_as_ruled(seed))
+  expect Choice.all.all(choice => flights.count(it => it.has(choice)) >= 5)
+  expect flights.any(it => it.size > 1)
+}

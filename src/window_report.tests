@@ -34,3 +34,12 @@ test "a later phase beyond the throttle range leaves no path, and no last chance
   expect cells(report, "seconds to go") == ["never", "never", "never", "never", "never", "never"]
   for phase in plan.phases { expect cells(report, phase.name)[1..] == ["no", "path"] }
 }
+
+fn flown_section(plan: Mission) -> Text {
+  section(plan, campaign.fly_trials(plan, 1, 3), campaign.fly_trial(plan.ideal(), 1, 1))
+}
+
+test "a preferred site changes no last chance or predicted margin" {
+  plan = samples.with_crater(each(samples.example(), samples.limited()), 0, 700.0)
+  expect flown_section(Mission { ..plan, preferred_site: "Charu" }) == flown_section(plan)
+}
