@@ -17,6 +17,13 @@ pub data Briefing {
 }
 
 pub fn Briefing.new(plan: Mission) -> Briefing {
+  // The lander prefers the site that the mission names, and none if it names none.
+  claim if result.preferred_site is some(site) {
+    0 <= site < plan.sites.size and plan.sites[site].name == plan.preferred_site
+  } else {
+    plan.preferred_site is none
+  }
+
   Briefing {
     lander: plan.lander,
     start: plan.planned_start(),

@@ -193,6 +193,17 @@ pub fn assess(briefing: Briefing, now: Situation, sites: [Int]) -> Answer {
 // Takes the preferred site if it's one of these, and a diversion there is accepted. Otherwise the
 // preference counts for nothing, so that it can't keep the lander over a hazard.
 pub fn choose(briefing: Briefing, now: Situation, sites: [Int]) -> Answer {
+  claim if briefing.preferred_site is some(site)
+      and sites.has(site)
+      and assess(briefing, now, [site]) is :accepted(_) {
+    identical(result, assess(briefing, now, [site]))
+  } else {
+    identical(result, assess(briefing, now, sites))
+  }
+
+  // A preference never costs the lander an escape that it has at this moment.
+  claim if assess(briefing, now, sites) is :accepted(_) { result is :accepted(_) }
+
   if briefing.preferred_site is some(site) and sites.has(site) {
     answer = assess(briefing, now, [site])
     if answer is :accepted(_) { return answer }

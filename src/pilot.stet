@@ -22,12 +22,14 @@ pub type Pilot {
   ruled_out: List<Int> = [],  // the sites at which a hazard has been seen
 }
   // No method changes the target unless the gauge is predicted to leave the reserve intact. Nor
-  // does any go to a site at which a hazard has been seen, or forget one.
+  // does any leave a site before a hazard has been seen at it, go to one at which a hazard has been
+  // seen, or forget one.
   claim every method {
     identical(@briefing, old @briefing)
       and (every site in old @ruled_out { @ruled_out.has(site) })
       and if @helm.leg.site != old @helm.leg.site {
-        not @ruled_out.has(@helm.leg.site)
+        @ruled_out.has(old @helm.leg.site)
+          and not @ruled_out.has(@helm.leg.site)
           and forecast.fuel_at_touchdown_kg(@briefing, @navigator.estimate, @fuel_kg, @helm.leg)
             is some(kg)
           and kg >= @briefing.lander.reserve_kg
@@ -73,6 +75,23 @@ pub fn Pilot.observe(edit self, readings: Readings) {
       and kg >= @briefing.lander.reserve_kg
   }
 
+  // Only the camera rules a site out, so a preference can't start a diversion that way either.
+  claim every site in @ruled_out {
+    (old @ruled_out).has(site) or readings.unsafe_sites.has(site)
+  }
+
+  // It goes to any site but the preferred one only if that has been ruled out, or has just been
+  // refused.
+  claim if @helm.leg.site != old @helm.leg.site
+      and @briefing.preferred_site is some(site)
+      and 0 <= site < @briefing.sites.size
+      and @helm.leg.site != site
+      and not @ruled_out.has(site) {
+    last diversion.choose(_, now, _) returned _
+      and identical(Situation { ..now, leg: @helm.leg }, @situation())
+      and diversion.assess(@briefing, now, [site]) is not :accepted(_)
+  }
+
   claim identical(@briefing, old @briefing) and identical(@helm.direction, old @helm.direction)
 
   @navigator.update(readings)
@@ -98,8 +117,11 @@ fn Pilot.rule_out(edit self, sites: [Int]) {
 }
 
 fn Pilot.try_to_divert(edit self) {
+  proved require @ruled_out.has(@helm.leg.site)
+
   others =
     List.filled_by(@briefing.sites.size, site => site).filter(site => not @ruled_out.has(site))
+  prove every site in 0..@briefing.sites.size { others.has(site) or @ruled_out.has(site) }
   answer = diversion.choose(@briefing, @situation(), others)
   if answer is :accepted(route) { @helm.begin(route.leg) }
 
