@@ -38,7 +38,7 @@ Save this as m.json, and run `tmp/main replay m.json 1`. It has no errors.
 ### Gaps for the owner to decide
 The first three start from m.json without its `max_tilt_deg`.
 
-1. **"No path" can be reported where there is one.** Keep only Asha and Bela, with no preference. Put Bela at 5092 m downrange and 789 m crossrange, make the crater visible below 86 m, and set `fuel_kg` to 171 and `max_n` to 2500. The lander has "no path" and lands on the crater. Yet a leg of 124 s passes every check, and lands safely with a margin of 54.76 kg. Trying delays about a second apart saved 22 of the 1,014 landings on a hazard in 3,000 generated missions. The ticket on limits kept the coarser steps, but neither README.md nor NOTES.md gives them. Should they be finer?
+1. **"No path" can be reported where there is one.** Keep only Asha and Bela, with no preference. Put Bela at 5092 m downrange and 789 m crossrange, make the crater visible below 86 m, and set `fuel_kg` to 171 and `max_n` to 2500. The lander has "no path" and lands on the crater. Yet a leg of 124 s passes every check, and lands safely with a margin of 54.76 kg. Trying delays about a second apart saved 22 of the 1,014 landings on a hazard in 3,000 generated missions. The ticket on limits kept the coarser steps, which README.md now mentions. Should they be finer?
 2. **A preferred site can be passed over before its last chance** (the open question in NOTES.md). Set `fuel_kg` to 100, make the crater visible below 14 m, and put Disha at 158 m and -1204 m, with no hazard. `run` gives Disha's last chance as 10.0 m. The lander sees the crater at 13.9 m, and goes to Bela without saying why. With Bela and Charu deleted, it leaves for Disha 2 s later, and lands with a margin of 14.14 kg. Should it wait, or the replay give the reason?
 3. **With no limits, a diversion into the ground is shown as affordable.** Remove the preference, and put two phases first: a 12 s hover at 150 m, and 30 s to a gate at 30 m that sinks at 6 m/s. The lander diverts with a "predicted margin 35.19 kg", and crashes at 3.49 m/s. It would have crashed had it stayed, too. Should later phases be held to the floor?
 4. **One slightly wrong number can turn seconds into hours.** Give the second example a `final_descent_m_s` of 2.1, just over its sink limit. Four trials took 101 s on four cores, where 1,000 usually take 5 s. README.md warns of this, and the owner has settled the search. Should the command warn too? It prints nothing while it runs.
