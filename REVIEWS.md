@@ -50,3 +50,33 @@ The first three start from m.json without its `max_tilt_deg`.
 - Files that were cut short, doubled, nested, empty or not UTF-8, repeated keys, a byte order mark, names in Indian scripts, wrong preferred sites, the ends of each option's range, and a full disk.
 - In the second example, a preference left the last chances and predicted margins alone, and `replay` matched the report's worst trial.
 - A million trials of a short mission took 59 s, and added up.
+
+## 2027-01-08, at 0971147
+This review looked where the one above didn't. It found one more bug, and four more gaps.
+
+### Bug: the bias of a velocimeter that never gives a reading crashes a quarter of the trials
+To rehearse a landing without the velocimeter, change its line in examples/kalpana.json to this, and `run` that mission:
+
+```json
+"velocimeter_m_s": { "bias": 0.5, "below_m": 0 },
+```
+
+**What it did.** It reports 737 safe landings and **251 crashes**, with no warning. A bias of 0.25 gives 62 crashes. Even the example's own 0.05 raises the worst ground speed from 0.27 to 0.37 m/s. `budget` then blames the wrong sensor: the velocimeter costs nothing, and the terrain camera has 208 trials that aren't safe.
+
+**The right answer** is the report that a bias of 0 gives, with 987 safe landings and **no crashes**. README.md says that a sensor works only below its `below_m`, so this one is never read, and the size of its error can't matter. That already holds for its noise, and for the bias and noise of the altimeter and the terrain camera. NOTES.md's line on the filter's tuning is only about `budget`.
+
+### Gaps for the owner to decide
+Gaps 5 to 7 start from m.json above, with only Asha and Bela, no preference and no `max_tilt_deg`.
+
+5. **A high last gate makes an easy diversion unaffordable,** since NOTES.md has the lander go back up to it. Set `fuel_kg` to 85, `max_sink_m_s` to 3, and the sink at the start, at the gate and in the final descent to 2. Make the crater visible below 60 m. With the gate at 10 m after 70 s, the lander reaches Bela with a margin of 24.36 kg. With it at 140 m after 5 s, the approach is the same, but it "can't afford Bela" and lands on the crater. Bela's last chance goes from 10 m to 76 m. README.md doesn't mention the climb. Should a diversion be able to stay low?
+6. **A last chance on the way up looks better, the earlier it comes.** Start at 10 m, 1,000 m short of the site. Put a 50 s phase first, to a gate at 200 m that's 500 m short at 20 m/s. Put Bela at -2500 m and 0 m, and give the hazard camera a `range_m` of 100. With 90 kg of fuel, Bela's last chance is 163.7 m. With 83 kg it's 88.0 m, which the columns rank as better. Yet that lander sees the crater at 109.4 m, and is 27.20 kg short. Only "seconds to go" shows the truth. Should the report mark such a last chance?
+7. **"Can't afford" is shown where more fuel doesn't help.** Set `max_turn_deg_s` to 10 and `final_descent_m_s` to 2.1, so that the landing is too hard. The replay says "can't afford Bela (predicted margin -3.74 kg)". With 190 kg more fuel it says -5.30 kg. README.md warns that a negative margin doesn't show that a route could be flown, but a navigator would still read this as a few kilograms short. Should it say that the affordable routes failed their rehearsals?
+8. **`budget` hides what the hazard camera and the fuel gauge cost.** Give the first example a `miss_chance` of 0.5. It has no row, "all errors" has no unsafe trials and "hazards alone" has 10, but both together have 146. With a `fuel_gauge_kg` of 15 instead, the gauge's row has none, and the last row goes from 13 to 40. Should these two have rows that are flown with the hazards?
+
+### What else was tried, and held
+- Both examples without errors, mirrored on each axis and moved 4,000 km downrange, gave the same figures. Adding a limit too loose to matter to the first moved no margin by more than 0.03 kg.
+- Each sensor's bias and noise from 0 to 20 times the examples', and 500 mixes that varied the sensors' ranges too. Five mixes had crashes, each with a start error of over 300 m and no altimeter until 3,000 m.
+- In the second example, lowering the reserve from 25 kg to 0 never raised a last chance.
+- One core and four gave the same report. Seven trials each of nine seeds, negative and extreme ones among them, all differed.
+- A mission read through a link or a pipe, names with joiners and braces, 3,000 boulders, 22 one-second phases, no reserve and no floor.
+- Far sites are slower than README.md's "a few times as long". With three backups 50 km to one side, the first example takes 14 s instead of 1 s, and with ten it takes 46 s.
