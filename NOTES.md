@@ -1,7 +1,7 @@
 # Notes
 
 ## Open questions
-- What should the lander do if the preferred site hasn't been ruled out, but is too costly or has no path? The ticket says only that it diverts there, which rules 3, 7 and 10 forbid. Here it chooses in that same second as if it had no preference, since waiting for the preferred site could leave it on a hazard that it could have escaped. So it may pass over a preferred site that would have had a path a few seconds later.
+None.
 
 ## Rules that must always hold
 1. Guidance knows only what the sensors have told it. It never sees the true state, or a hazard that the camera hasn't seen.
@@ -17,6 +17,7 @@
 11. Those limits cost a mission that has none of them nothing, in its reports or its speed.
 12. A preference never starts a diversion. The lander leaves its target only once that has been ruled out.
 13. Preferred sites cost a mission that names none nothing, in its reports or its speed.
+14. If the preferred site is too costly or has no path, the lander chooses in that same second as if it had no preference.
 
 ## Other rules
 - The engine burns from the start until touchdown or an empty tank. It can't be switched off to coast.
