@@ -147,3 +147,15 @@ test "preferring an unlisted site, or the primary one, is a wrong mission" with 
     )
   })
 }
+
+test "a second diversion arrives on time, however slow the first one was" with scenarios {
+  expect_golden("second-diversion", "replay m.json 1 --every 20")
+}
+
+test "a second diversion leaves the fuel for a third" with scenarios {
+  expect_golden("third-diversion", "replay m.json 1 --every 25")
+}
+
+test "a second diversion whose gate is overdue is timed from now" with scenarios {
+  expect_golden("already-late", "replay m.json 1 --every 25")
+}
