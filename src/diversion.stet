@@ -129,6 +129,22 @@ fn legs_on_time(briefing: Briefing, current: Leg, site: Int) -> List<Leg> {
   legs
 }
 
+// However much a leg was delayed, and however much of it has been flown, a diversion that replaces
+// it is timed as if it had never been delayed.
+pub proof fn an_abandoned_delay_never_binds(
+  briefing: Briefing,
+  on_time: Leg,
+  delay_s: Size,
+  flown_ticks: Size,
+  site: Int,
+) {
+  require on_time.ticks_left >= 0
+
+  spec slow = delayed(on_time, delay_s)
+  claim legs_on_time(briefing, Leg { ..slow, ticks_left: slow.ticks_left - flown_ticks }, site)
+    == legs_on_time(briefing, Leg { ..on_time, ticks_left: on_time.ticks_left - flown_ticks }, site)
+}
+
 // Proposes the cheapest leg that it can find to any of these sites. The first site wins a tie.
 fn propose(briefing: Briefing, now: Situation, sites: [Int]) -> Leg? {
   on_time = sites.flat_map(site => legs_on_time(briefing, now.leg, site))

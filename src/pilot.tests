@@ -1,5 +1,6 @@
 // These tests fly the pilot over hazards. The example's sites are Asha, Bela, Charu and Disha.
 import random
+import ./briefing { Leg }
 import ./diversion { Route }
 import ./flight { Flight }
 import ./mission { Amount, Mission }
@@ -363,15 +364,52 @@ fn invented_with_preference(seed: Int) -> Mission {
   preferring(plan, 1 + rng.below(3))
 }
 
+// Two descents and a hover among four sites, near and far, which show their craters one by one.
+fn changing_its_mind(seed: Int) -> Mission {
+  var rng = random.new(seed), plan = samples.far_refuge(800.0).ideal()
+  plan.start.altitude_m = 200.0
+  plan.phases = plan.phases[1..]
+  plan.phases[0].seconds = 25
+  if seed % 4 == 0 { plan.phases[rng.below(3)].max_tilt_deg = 30.0 }
+  plan.errors.hazard_camera.range_m = 1e7
+  plan.sites = List.filled_by(4, site => mission.Site {
+    name: "site {site}",
+    downrange_m: mission.Offset(if site == 0 { 0.0 } else { 50.0 * 2.0.powi(rng.below(8)) }),
+    crossrange_m: mission.Crossrange(F64(50 * site)),
+    radius_m: 10.0,
+  })
+
+  var visible_below_m = 250.0
+  for site in 0..3 {
+    visible_below_m *= 0.3 + 0.7 * rng.float()
+    plan = with_crater(plan, site, Amount(visible_below_m), radius_m: 1.0)
+  }
+
+  preferring(plan, 1 + rng.below(2))
+}
+
 type Choice = preferred | dearer_preferred | another
 
-// Goes through a flight second by second, asks about each site by itself, and expects the target
-// that the rules give. Returns the kind of each diversion.
-fn expect_choices_as_ruled(seed: Int) -> List<Choice> {
-  plan = invented_with_preference(seed)
+// How the leg that a diversion replaces stood. An overdue one would have ended but for its delay.
+type Replaced = on_time | delayed | overdue
+
+data Decision { choice: Choice, replaced: Replaced }
+
+// A gate, and the seconds at which it will be reached and at which it would be on time.
+data Timetable { site: Int, phase: Int, arrival: Int, due: Int }
+
+fn Timetable.leg(self, briefing: Briefing, seconds_left: Int) -> Leg {
+  Leg { ..briefing.leg(@site, @phase), ticks_left: 4 * max(seconds_left, 0) }
+}
+
+// Goes through a flight second by second with a timetable of its own, asks about each site by
+// itself, and expects the target and the timing that the rules give.
+fn expect_choices_as_ruled(plan: Mission) -> List<Decision> {
   briefing = Briefing(Mission { ..plan, preferred_site: none })
   flown = flight.fly(plan, 1, 1)
-  var choices = List<Choice>(), is_ruled_out = [false; 4]
+  lengths = plan.phases.map(phase => Int(phase.seconds)) + [0]
+  var decisions = List<Decision>(), is_ruled_out = [false; 4]
+  var gate = Timetable { site: 0, phase: 0, arrival: lengths[0], due: lengths[0] }
   for second in 1..flown.samples.size {
     for entry in flown.log {
       if entry.second == second and entry.happening is :saw_hazard(site) {
@@ -379,39 +417,77 @@ fn expect_choices_as_ruled(seed: Int) -> List<Choice> {
       }
     }
 
-    // A sample is taken after any diversion, so the leg before it comes from a second earlier.
-    var helm = Helm(flown.samples[second - 1].on_board.leg, flown.samples[second].direction)
-    for _ in 0..4 { helm.count_tick(briefing) }
-    now = Situation { ..flown.samples[second].on_board, leg: helm.leg }
+    if second == gate.arrival {
+      due = second + lengths[gate.phase + 1]
+      gate = Timetable { ..gate, phase: gate.phase + 1, arrival: due, due }
+    }
+
+    // Each site is asked about from a leg that was never delayed.
+    on_board = flown.samples[second].on_board
+    now = Situation { ..on_board, leg: gate.leg(briefing, gate.due - second) }
     var routes = List<Route>()
     for site in 0..4 {
-      if not is_ruled_out[now.leg.site] or is_ruled_out[site] { continue }
+      if not is_ruled_out[gate.site] or is_ruled_out[site] { continue }
       if diversion.assess(briefing, now, [site]) is :accepted(route) { routes.push(route) }
     }
 
     cheapest = routes.min_by(route => -route.fuel_left_kg)
     preferred = routes.first_where(route => plan.sites[route.leg.site].name == plan.preferred_site)
-    expect flown.samples[second].on_board.leg == (preferred?.leg else cheapest?.leg else now.leg)
-    if preferred is not none {
-      choices.push(if preferred == cheapest { :preferred } else { :dearer_preferred })
-    } else if cheapest is not none {
-      choices.push(:another)
+    if (preferred?.leg else cheapest?.leg) is some(leg) {
+      decisions.push(Decision {
+        choice: if preferred is none {
+          :another
+        } else if preferred == cheapest {
+          :preferred
+        } else {
+          :dearer_preferred
+        },
+        replaced: if gate.arrival == gate.due {
+          :on_time
+        } else if second < gate.due {
+          :delayed
+        } else {
+          :overdue
+        },
+      })
+
+      gate = Timetable {
+        site: leg.site,
+        phase: leg.phase,
+        arrival: second + leg.ticks_left / 4,
+        due: max(gate.due, second) + if leg.phase > gate.phase { lengths[leg.phase] } else { 0 },
+      }
     }
+
+    expect (on_board.leg.site, on_board.leg.phase, on_board.leg.ticks_left)
+      == (gate.site, gate.phase, 4 * max(gate.arrival - second, 0))
   }
 
-  choices
+  decisions
 }
 
 test "a lander leaves only a ruled-out target, for the preferred site or else the cheapest" (
   seed: u16,
 ) {
   set_time_limit(120s)
-  _ = expect_choices_as_ruled(seed)
+  _ = expect_choices_as_ruled(invented_with_preference(seed))
 }
 
 test "invented missions with a preferred site make every kind of choice, and some divert twice" {
   set_time_limit(120s)
-  flights = List.filled_by(100, seed => expect_choices_as_ruled(seed))
-  expect Choice.all.all(choice => flights.count(it => it.has(choice)) >= 5)
+  flights = List.filled_by(100, seed => expect_choices_as_ruled(invented_with_preference(seed)))
+  expect Choice.all.all(choice => flights.count(made => made.any(it => it.choice == choice)) >= 5)
   expect flights.any(it => it.size > 1)
+}
+
+test "an abandoned diversion's delay never binds the one that replaces it" (seed: u16) {
+  set_time_limit(120s)
+  _ = expect_choices_as_ruled(changing_its_mind(seed))
+}
+
+test "landers that change their minds leave every kind of leg, and some do so three times" {
+  set_time_limit(120s)
+  flights = List.filled_by(100, seed => expect_choices_as_ruled(changing_its_mind(seed)))
+  expect Replaced.all.all(kind => flights.count(made => made.any(it => it.replaced == kind)) >= 5)
+  expect flights.count(made => made.size == 3) >= 5
 }
