@@ -18,6 +18,7 @@ None.
 12. A preference never starts a diversion. The lander leaves its target only once that has been ruled out.
 13. Preferred sites cost a mission that names none nothing, in its reports or its speed.
 14. If the preferred site is too costly or has no path, the lander chooses in that same second as if it had no preference.
+15. An abandoned diversion's delay never binds the one that replaces it.
 
 ## Other rules
 - The engine burns from the start until touchdown or an empty tank. It can't be switched off to coast.
@@ -26,7 +27,8 @@ None.
 - Guidance never plans over less than 4 s. It flies the last 4 s before a gate on its latest path, and meets the gate of a shorter phase only loosely.
 - A phase ends on time, whether or not its gate was reached.
 - The hazard camera is read once a second, from 1 s on, so no diversion or last chance comes sooner. One hazard seen rules out its whole site for the rest of the flight, and any other site that it reaches into, even a large one whose center is clear. Sites may overlap.
-- A diversion flies to the gate of this phase or the next, above the new site, and never arrives sooner than the plan would have, or more than an hour later. From the final descent it goes back up to the last gate. Its fuel is counted in the phase whose gate it flies to.
+- A diversion flies to the gate of this phase or the next, above the new site, and never arrives sooner than on time, or more than an hour later. From the final descent it goes back up to the last gate. Its fuel is counted in the phase whose gate it flies to.
+- On time for this phase's gate is when it was due without the delay of any unfinished diversion, or now if that has passed. The next gate is on time that next phase's length later. Once a diversion has reached its gate, the later phases keep their full lengths.
 - A route that fails the check on the throttle range doesn't hide another gate or site that passes. A slower leg isn't tried just to lighten the lander for a later phase, with or without limits on tilt and turning. The final descent isn't held to that check, but to the next rule.
 - A diversion is refused, as having no path, if the lander wouldn't then come down. That's when its lowest throttle exceeds its weight and slows it below 0.2 m/s in the final descent, or that descent is still unsteady after ten minutes.
 - A rehearsal is held to the floor at the end of each quarter second. It runs dry, and is given up, just as a flight would.

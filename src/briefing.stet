@@ -57,7 +57,12 @@ pub fn Briefing.tick_limit(self) -> Int {
 
 // The part of the flight that's being flown. `phase` is an index into the phases, and one past the
 // last of them is the final descent, which has no set time.
-pub data Leg { site: Int, phase: Int, ticks_left: Int }
+pub data Leg {
+  site: Int,
+  phase: Int,
+  ticks_left: Int,
+  delay_ticks: Int = 0,  // how much later than on time a diversion's leg reaches its gate
+}
 
 // What's known on board at one moment, between two ticks.
 pub data Situation { ticks: Int, estimate: State, direction: Vector, gauge_kg: F64, leg: Leg }

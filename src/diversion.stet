@@ -31,7 +31,8 @@ fn list_delays_s() -> List<Int> {
 }
 
 fn delayed(leg: Leg, delay_s: Int) -> Leg {
-  Leg { ..leg, ticks_left: leg.ticks_left + delay_s * moon.ticks_per_second }
+  ticks = delay_s * moon.ticks_per_second
+  Leg { ..leg, ticks_left: leg.ticks_left + ticks, delay_ticks: leg.delay_ticks + ticks }
 }
 
 // Returns the fuel that's left at the end of the leg, or none if it can't be flown.
@@ -114,16 +115,16 @@ fn timings_with_limits(briefing: Briefing, now: Situation, on_time: Leg) -> List
   legs
 }
 
-// The legs that would reach this phase's gate, or the next one's, just when the plan does. From the
-// final descent, the lander has to go back up to the last gate.
+// The legs that would reach this phase's gate, or the next one's, on time. This phase's gate is on
+// time when it was due without the current leg's delay, or now if that has passed. From the final
+// descent, the lander has to go back up to the last gate.
 fn legs_on_time(briefing: Briefing, current: Leg, site: Int) -> List<Leg> {
   last = briefing.phases.size - 1
-  var legs: List<Leg> = [
-    Leg { site, phase: min(current.phase, last), ticks_left: current.ticks_left },
-  ]
+  ticks_left = max(current.ticks_left - current.delay_ticks, 0)
+  var legs: List<Leg> = [Leg { site, phase: min(current.phase, last), ticks_left }]
   if current.phase < last {
     next = briefing.leg(site, current.phase + 1)
-    legs.push(Leg { ..next, ticks_left: current.ticks_left + next.ticks_left })
+    legs.push(Leg { ..next, ticks_left: ticks_left + next.ticks_left })
   }
 
   legs
@@ -135,14 +136,15 @@ pub proof fn an_abandoned_delay_never_binds(
   briefing: Briefing,
   on_time: Leg,
   delay_s: Size,
-  flown_ticks: Size,
+  flown: Size,  // ticks
   site: Int,
 ) {
   require on_time.ticks_left >= 0
 
-  spec slow = delayed(on_time, delay_s)
-  claim legs_on_time(briefing, Leg { ..slow, ticks_left: slow.ticks_left - flown_ticks }, site)
-    == legs_on_time(briefing, Leg { ..on_time, ticks_left: on_time.ticks_left - flown_ticks }, site)
+  claim if delayed(on_time, delay_s) returns slow {
+    legs_on_time(briefing, Leg { ..slow, ticks_left: slow.ticks_left - flown }, site)
+      == legs_on_time(briefing, Leg { ..on_time, ticks_left: on_time.ticks_left - flown }, site)
+  }
 }
 
 // Proposes the cheapest leg that it can find to any of these sites. The first site wins a tie.
