@@ -159,3 +159,7 @@ test "a second diversion leaves the fuel for a third" with scenarios {
 test "a second diversion whose gate is overdue is timed from now" with scenarios {
   expect_golden("already-late", "replay m.json 1 --every 25")
 }
+
+test "a velocimeter that's never read doesn't crash the lander by its bias" with scenarios {
+  expect_golden("no-velocimeter", "replay m.json 7 --every 200")
+}

@@ -207,3 +207,11 @@ const example_report: Str = embed "golden/example-20-trials.txt"
 test "the example's whole report is as it was recorded" {
   expect run(samples.example(), 1, 20) == example_report
 }
+
+test "a velocimeter that's out of range all the way down gives the same report, whatever its bias" {
+  var plan = samples.example()
+  plan.errors.velocimeter_m_s = mission.Sensor { below_m: each(0.0, 0.001) }
+  unbiased = run(plan, 1, 20)
+  plan.errors.velocimeter_m_s.bias = 0.5
+  expect run(plan, 1, 20) == unbiased and cells(unbiased, "crashed under power")[0] == "0"
+}
