@@ -19,6 +19,7 @@ None.
 13. Preferred sites cost a mission that names none nothing, in its reports or its speed.
 14. If the preferred site is too costly or has no path, the lander chooses in that same second as if it had no preference.
 15. An abandoned diversion's delay never binds the one that replaces it.
+16. A sensor's errors change nothing in a flight before that sensor's first reading.
 
 ## Other rules
 - The engine burns from the start until touchdown or an empty tank. It can't be switched off to coast.
@@ -46,5 +47,6 @@ None.
 - The worst trial is the one whose outcome comes first in that order. Then it's the fastest crash, the most tilted of those that tipped over, the widest miss of a site, or else the least fuel, and then the lowest number.
 - A trial's errors depend on the seed and its number, and not on the number of trials, the hazards or the size of the other errors.
 - A trial in which a site was never affordable counts as "never" among the last chances, and isn't counted under "ended by fuel".
+- The filter allows for the velocimeter's bias only in the quarter seconds that end in a reading from it.
 - In `budget`, the filter stays tuned for all the errors while only one is switched on.
 - A run has at most 1,000,000 trials, and a phase lasts at most 7,200 s.

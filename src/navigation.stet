@@ -59,7 +59,7 @@ fn variance(sensor: Sensor) -> F64 { sensor.noise.powi(2) + sensor.bias.powi(2) 
 pub type Navigator {
   pub readonly estimate: State,
   doubts: [Doubt; 3],
-  sensor_drift: Drift,
+  accelerometer_drift: Drift,
   errors: Errors,  // These are the spreads on the data sheets, and not this trial's errors.
 }
 
@@ -76,24 +76,29 @@ pub fn Navigator.new(planned_start: State, errors: Errors) -> Navigator {
     velocity: (accelerometer.noise * tick_s).powi(2) + least_variance,
   }
 
-  sensor_drift =
-    from_noise.with_biases(errors.velocimeter_m_s.bias.powi(2), accelerometer.bias.powi(2))
-  Navigator { estimate: planned_start, doubts: [doubt; 3], sensor_drift, errors }
+  accelerometer_drift = from_noise.with_biases(0.0, accelerometer.bias.powi(2))
+  Navigator { estimate: planned_start, doubts: [doubt; 3], accelerometer_drift, errors }
+}
+
+// The velocimeter's bias gets into the estimate only in a tick that ends in a reading from it.
+fn Navigator.sensor_drift(self, readings: Readings) -> Drift {
+  if readings.velocity is none { return @accelerometer_drift }
+  @accelerometer_drift.with_biases(@errors.velocimeter_m_s.bias.powi(2), 0.0)
 }
 
 // Over curved ground, an error in the estimate breeds others, even if the accelerometer is perfect.
 // A wrong altitude gives the wrong speed over the ground, a wrong speed gives the wrong lift from
 // the curve, and a wrong crossrange bends the track. Each axis counts its share as one more bias.
-fn Navigator.drifts(self) -> [Drift; 3] {
+fn Navigator.drifts(self, sensor_drift: Drift) -> [Drift; 3] {
   r = moon.radius_m + @estimate.altitude_m()
   turn_rate = @estimate.ground_speed_m_s() / r
   gravity_slope = 2.0 * moon.gravitational_parameter / r.powi(3)
   [downrange, crossrange, up] = @doubts
-  ground = @sensor_drift.with_biases(
+  ground = sensor_drift.with_biases(
     speed_variance: turn_rate.powi(2) * up.position,
     push_variance: turn_rate.powi(2) * up.velocity + turn_rate.powi(4) * crossrange.position,
   )
-  vertical = @sensor_drift.with_biases(
+  vertical = sensor_drift.with_biases(
     speed_variance: 0.0,
     push_variance: (2.0 * turn_rate).powi(2) * (downrange.velocity + crossrange.velocity)
       + gravity_slope.powi(2) * up.position,
@@ -105,7 +110,7 @@ fn Navigator.drifts(self) -> [Drift; 3] {
 // Carries the estimate through the tick that has just ended, and corrects it.
 pub fn Navigator.update(edit self, readings: Readings) {
   @estimate = @estimate.after_tick(readings.push)
-  for axis, drift in @drifts() { @doubts[axis].grow(drift) }
+  for axis, drift in @drifts(@sensor_drift(readings)) { @doubts[axis].grow(drift) }
   if readings.altitude_m is some(altitude_m) { @fix_position(2, altitude_m, @errors.altimeter_m) }
   if readings.ground_position is some(position) {
     @fix_position(0, position.x, @errors.terrain_camera_m)

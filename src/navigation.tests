@@ -68,6 +68,26 @@ test "the velocimeter alone corrects the velocity on every axis" (seed: u16) {
   expect error_after_hover(plan, seed).velocity.length() < 1e-4
 }
 
+test "a velocimeter's bias stops counting once it's out of range again" {
+  plan = samples.example()
+  heard = Readings {
+    push: vec3(0.0, 0.0, 1.0),
+    altitude_m: none,
+    velocity: plan.planned_start().velocity,
+    ground_position: none,
+    fuel_kg: 900.0,
+    unsafe_sites: [],
+  }
+
+  var biased = Navigator(plan.planned_start(), plan.errors)
+  biased.update(heard)
+  var unbiased = copy biased
+  unbiased.errors.velocimeter_m_s.bias = 0.0
+  biased.update(Readings { ..heard, velocity: none })
+  unbiased.update(Readings { ..heard, velocity: none })
+  expect biased.doubts == unbiased.doubts
+}
+
 // How large an error is, beside a usual one.
 table Level | scale: F64 {
   left_out  | 0.0

@@ -56,8 +56,8 @@ Scatter about each site, in meters: the mean and the standard deviation
 
 Fuel, in kg, of 965 with a reserve of 25
                                 best  median     95%     99%   worst  no errors
-  burned in rough braking     662.72  665.26  668.87  669.06  669.06     665.53
-  burned in fine braking      164.35  164.85  165.19  165.28  165.28     164.81
+  burned in rough braking     662.72  665.26  668.87  669.07  669.07     665.53
+  burned in fine braking      164.35  164.84  165.19  165.27  165.27     164.81
   burned in first hover         5.86    5.88    5.90    5.91    5.91       5.87
   burned in vertical descent   37.23   47.48   47.60   47.64   47.64      47.51
   burned in second hover       10.11   10.14   20.41   20.78   20.78      10.12
@@ -101,12 +101,12 @@ Trial 1 of seed 1, aiming for Charu: landed safely
      200   28311.6  446856.6  1346.57  21.89  780.0    2898    76      696.3
      300   25654.6  323216.7  1162.91  31.07  682.4    3002    69      767.1
      400   22128.4  218032.6   967.96  39.33  581.9    3074    64      850.2
-     500   17722.9  132444.9   761.75  50.21  480.4    3069    62      631.5
-     600   12213.4   67646.9   543.36  58.81  378.4    3092    58      717.3
-     680    7399.8   31728.7   357.04  61.00  296.5    2896    51       14.1  fine braking
-     700    6209.7   25028.1   315.80  57.86  277.4    2859    50       11.7
-     800    1700.8    3526.8   116.93  28.56  185.3    2722    44        8.4
-     840     906.8     404.3    39.39  10.50  149.6    2680    42        8.3
+     500   17722.9  132444.9   761.75  50.20  480.4    3069    62      631.5
+     600   12213.3   67646.9   543.36  58.81  378.4    3092    58      717.3
+     680    7399.8   31728.7   357.04  61.00  296.4    2896    51       14.1  fine braking
+     700    6209.7   25028.1   315.80  57.86  277.4    2858    50       11.8
+     800    1700.7    3526.5   116.92  28.56  185.3    2722    44        8.3
+     840     906.8     404.2    39.39  10.50  149.6    2680    42        8.3
      860     800.2       7.5     0.11  -0.03  131.7    1462     1        8.2  first hover
      870     799.8       8.2     0.02   0.05  126.8    1502     1        7.9
      872     799.7       8.2     0.07  -0.04  125.8    1129     0        7.7  vertical descent
