@@ -163,3 +163,11 @@ test "a second diversion whose gate is overdue is timed from now" with scenarios
 test "a velocimeter that's never read doesn't crash the lander by its bias" with scenarios {
   expect_golden("no-velocimeter", "replay m.json 7 --every 200")
 }
+
+test "a lander waits until it can skip a gate that would lead it into the ground" with scenarios {
+  expect_golden("into-the-ground", "replay m.json 1 --every 20")
+}
+
+test "it skips one that would lead it only a little below the floor, too" with scenarios {
+  expect_golden("under-the-floor", "replay m.json 1 --every 20")
+}

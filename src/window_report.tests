@@ -35,6 +35,24 @@ test "a later phase beyond the throttle range leaves no path, and no last chance
   for phase in plan.phases { expect cells(report, phase.name)[1..] == ["no", "path"] }
 }
 
+test "a later phase below the floor leaves no path, with or without limits, at any price" {
+  var plan = mission.parse(samples.golden("under-the-floor.json")).ideal()
+  plan.lander.max_turn_deg_s = each(none, 720.0)
+  plan.lander.reserve_kg = each(25.0, 110.0)
+  margins = ideal_margins(plan)
+  expect cells(margins, "hover") == ["150", "no", "path"]
+  expect cells(margins, "drop")[1].to_float() is not none
+}
+
+test "a last chance isn't a second whose only routes pass below the floor" {
+  var plan = mission.parse(samples.golden("under-the-floor.json")).ideal()
+  var hovering = flight.fly(plan, 1, 1)
+  hovering.samples.truncate(12)
+  expect window.last_chance(Briefing(plan), hovering, 1) is none
+  plan.diversion_floor_m = 0.0
+  expect window.last_chance(Briefing(plan), hovering, 1) is not none
+}
+
 fn flown_section(plan: Mission) -> Text {
   section(plan, campaign.fly_trials(plan, 1, 3), campaign.fly_trial(plan.ideal(), 1, 1))
 }
