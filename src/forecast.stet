@@ -143,6 +143,9 @@ pub fn fuel_at_touchdown_kg(briefing: Briefing, estimate: State, fuel_kg: F64, l
       and identical(limit_deg, its.max_tilt_deg)
   }
 
+  // And it keeps to the floor.
+  claim before path_cost(_, costed, _) { costed.lowest_altitude_m() >= briefing.diversion_floor_m }
+
   var state = estimate, left_kg = fuel_kg
   for phase in leg.phase..briefing.phases.size {
     invariant path_cost.calls.size == phase - leg.phase

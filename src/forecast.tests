@@ -72,8 +72,7 @@ fn is_delicate(plan: mission.Mission, later_phases: [mission.Phase], weight_n: F
     or plan.final_descent_m_s - plan.phases[plan.phases.size - 1].to.sink_m_s > 3.0
 }
 
-// Returns none if it didn't divert. It does too if the mission's own later phases led into the
-// ground, since the forecast doesn't look for that.
+// Returns none if it didn't divert.
 fn compare(seed: Int) -> Comparison? {
   plan = samples.invented(seed)
   flown = flight.fly(plan, 1, 1)
@@ -83,8 +82,14 @@ fn compare(seed: Int) -> Comparison? {
   later_phases = plan.phases[route.leg.phase + 1..]
   gate_second = entry.second + route.leg.ticks_left / 4
   descent_second = gate_second + later_phases.sum(phase => phase.seconds)
-  expect flown.samples.size > gate_second  // Its own leg never leads into the ground.
-  if flown.samples.size <= descent_second { return none }
+  expect flown.samples.size > descent_second  // No phase leads into the ground.
+
+  // It keeps to the floor until its final descent, or until a gate that it meets only loosely.
+  first_short = later_phases.find_where(phase => phase.seconds < 4) else later_phases.size
+  held_s = later_phases[..first_short].sum(phase => phase.seconds)
+  for sample in flown.samples[entry.second..=gate_second + held_s] {
+    expect sample.truth.state.altitude_m() >= plan.diversion_floor_m
+  }
 
   left_kg = flown.ending.truth.fuel_kg
   weight_n = (dry_kg + left_kg) * 1.62
@@ -104,7 +109,7 @@ fn Comparison.expect_close(self) {
   }
 }
 
-test "for any lander and phases, a diversion burns close to what was predicted" (seed: u16) {
+test "any diversion keeps to the floor, and burns close to what was predicted" (seed: u16) {
   if compare(seed) is some(comparison) { comparison.expect_close() }
 }
 
