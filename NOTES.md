@@ -20,6 +20,7 @@ None.
 14. If the preferred site is too costly or has no path, the lander chooses in that same second as if it had no preference.
 15. An abandoned diversion's delay never binds the one that replaces it.
 16. A sensor's errors change nothing in a flight before that sensor's first reading.
+17. No accepted diversion is planned to pass below the floor before its final descent.
 
 ## Other rules
 - The engine burns from the start until touchdown or an empty tank. It can't be switched off to coast.
@@ -30,12 +31,12 @@ None.
 - The hazard camera is read once a second, from 1 s on, so no diversion or last chance comes sooner. One hazard seen rules out its whole site for the rest of the flight, and any other site that it reaches into, even a large one whose center is clear. Sites may overlap.
 - A diversion flies to the gate of this phase or the next, above the new site, and never arrives sooner than on time, or more than an hour later. From the final descent it goes back up to the last gate. Its fuel is counted in the phase whose gate it flies to.
 - On time for this phase's gate is when it was due without the delay of any unfinished diversion, or now if that has passed. The next gate is on time that next phase's length later. Once a diversion has reached its gate, the later phases keep their full lengths.
-- A route that fails the check on the throttle range doesn't hide another gate or site that passes. A slower leg isn't tried just to lighten the lander for a later phase, with or without limits on tilt and turning. The final descent isn't held to that check, but to the next rule.
+- A route that fails the check on the floor or the throttle range doesn't hide another gate or site that passes. A slower leg isn't tried just to lighten the lander for a later phase, with or without limits on tilt and turning. The final descent isn't held to those checks, but to the next rule.
 - A diversion is refused, as having no path, if the lander wouldn't then come down. That's when its lowest throttle exceeds its weight and slows it below 0.2 m/s in the final descent, or that descent is still unsteady after ten minutes.
 - A rehearsal is held to the floor at the end of each quarter second. It runs dry, and is given up, just as a flight would.
 - The search doesn't give up on slower legs, however many rehearsals have failed.
 - For the first row of the predicted margins, at 0 s, the lander points along its first push toward the primary site, and has to turn from there.
-- A mission with no limit on tilt or turning has no rehearsal. Its prediction ignores the touchdown speed, and holds only the diversion's own leg to the floor.
+- A mission with no limit on tilt or turning has no rehearsal. Its prediction ignores the touchdown speed. It holds the planned paths to the floor, so a lander that meets a short phase's gate only loosely can still dip below it.
 - A diversion's predicted fuel needs no allowance beyond the reserve. So one that's accepted right at the reserve, with no rehearsal, can use a little of it, even with no errors.
 - With no affordable diversion, the lander carries on to its site, and keeps asking once a second.
 - Each time that the lander asks, it takes the preferred site if that hasn't been ruled out and a diversion there is accepted. Otherwise the site that leaves the most fuel is chosen, and the first listed wins a tie. If every site is refused, a replay names the cheapest, preferred or not.

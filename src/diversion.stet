@@ -191,7 +191,7 @@ pub fn assess(briefing: Briefing, now: Situation, sites: [Int]) -> Answer {
   }
 
   // A route is offered, at any price, only if it has a forecast. It has none unless its leg and
-  // every phase after it stay within the throttle range and their tilt limits.
+  // every phase after it keep to the floor, the throttle range and their tilt limits.
   claim if result is :accepted(route) | :too_costly(route) {
     fuel_at_touchdown_kg(briefing, now.estimate, now.gauge_kg, route.leg) is not none
   }

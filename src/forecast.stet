@@ -120,8 +120,8 @@ fn after_final_descent_kg(briefing: Briefing, top: Descent) -> F64? {
 }
 
 // The fuel that will be left at touchdown, after flying `leg` and every phase that follows it.
-// Returns none if one of those would leave the throttle range or its tilt limit, or if there will
-// be no touchdown while the engine burns.
+// Returns none if one of those would pass below the floor, or leave the throttle range or its tilt
+// limit, or if there will be no touchdown while the engine burns.
 pub fn fuel_at_touchdown_kg(briefing: Briefing, estimate: State, fuel_kg: F64, leg: Leg) -> F64? {
   // No fuel is promised unless a path for each phase has passed the check on the throttle range.
   claim if result is not none {
@@ -153,6 +153,7 @@ pub fn fuel_at_touchdown_kg(briefing: Briefing, estimate: State, fuel_kg: F64, l
     next = if phase == leg.phase { leg } else { briefing.leg(leg.site, phase) }
     gate = briefing.gate(next)
     path = Path(state, gate, next.seconds_left())
+    if not (path.lowest_altitude_m() >= briefing.diversion_floor_m) { return none }
     if not keeps_to_tilt(path, briefing.max_tilt_deg(next)) { return none }
     cost = path_cost(briefing.lander, path, left_kg)
     if not cost.is_within_throttle { return none }
