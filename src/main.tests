@@ -171,3 +171,7 @@ test "a lander waits until it can skip a gate that would lead it into the ground
 test "it skips one that would lead it only a little below the floor, too" with scenarios {
   expect_golden("under-the-floor", "replay m.json 1 --every 20")
 }
+
+test "budget shows what the fuel gauge and the camera's misses cost over hazards" with scenarios {
+  expect_golden("doubtful-gauge", "budget m.json --trials 40")
+}
