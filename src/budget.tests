@@ -1,11 +1,68 @@
+import json
 import ./report
 import ./samples { cells }
+
+fn labels(text: Str) -> List<Text> { text.lines()[5..].map(line => line.trim().cut_text("  ").0) }
 
 test "the rows are the errors that the mission has" {
   var plan = samples.perfect()
   plan.errors.pointing_deg = 1.0
-  labels = budget(plan, 1, 2).lines()[5..].map(line => line.trim().cut_text("  ").0)
-  expect labels == ["pointing", "all errors"]
+  expect labels(budget(plan, 1, 2)) == ["pointing", "all errors"]
+}
+
+// Its crater is seen late, and its fuel only just covers the escape.
+fn near_thing() -> Mission {
+  mission.parse(samples.golden("doubtful-gauge.json")).without_errors()
+}
+
+// This finds the errors in the mission file's own format, so that it covers any that's added.
+test "every error that a mission can have is in a row of its own" {
+  parts = json.encode(Errors {}).split_text(":0").list()
+  expect parts.size > 14
+  for at in 1..parts.size {
+    errors = json.decode<Errors>(parts[..at].join(":0") + ":1" + parts[at..].join(":0"))
+    rows = labels(budget(Mission { ..near_thing(), errors }, 1, 1))
+    expect rows.any(label => not label.starts_with("all errors") and label != "hazards alone")
+  }
+}
+
+type Tenths = Int where 0 <= it <= 10
+
+test "an error that sways the escape from a hazard is shown as a mission with only that would be" (
+  gauge_kg: Tenths,
+  misses: Tenths,
+  has_hazards: Bool,
+  seed: u16,
+) {
+  var perfect = if has_hazards { near_thing() } else { near_thing().without_hazards() }
+  perfect.errors.hazard_camera.range_m = 100.0
+  var only_gauge = copy perfect, only_misses = copy perfect
+  only_gauge.errors.fuel_gauge_kg = F64(gauge_kg)
+  only_misses.errors.hazard_camera.miss_chance = mission.Chance(F64(misses) / 10.0)
+  var plan = copy only_misses
+  plan.errors.fuel_gauge_kg = F64(gauge_kg)
+  plan.errors.thrust_percent = 3.0
+
+  text = budget(plan, seed, 5)
+  var expected: List<Text> = ["thrust"]
+  if gauge_kg > 0 { expected.push("fuel gauge") }
+  expected.push("all errors")
+  if has_hazards {
+    expected.push("hazards alone")
+    for (label, alone) in [
+      ("hazards and fuel gauge", only_gauge),
+      ("hazards and camera misses", only_misses),
+    ] {
+      if alone == perfect { continue }
+      expected.push(label)
+      expect labels(text).has(label)
+      expect cells(text, label) == cells(budget(alone, seed, 5), "all errors and hazards")
+    }
+
+    expected.push("all errors and hazards")
+  }
+
+  expect labels(text) == expected
 }
 
 test "each source switches on something, and no two overlap" {
