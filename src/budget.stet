@@ -8,16 +8,18 @@ import ./mission { Errors, Mission }
 import ./outcome { Verdict }
 import ./spread
 
-table Source       | label: Str {
-  start            | "start position and velocity"
-  thrust           | "thrust"
-  specific_impulse | "specific impulse"
-  pointing         | "pointing"
-  fuel_gauge       | "fuel gauge"
-  accelerometer    | "accelerometer"
-  altimeter        | "altimeter"
-  velocimeter      | "velocimeter"
-  terrain_camera   | "terrain camera"
+// An error has a row over clear ground, or one with the hazards if it sways an escape, or both.
+table Source       | label: Str?                   | label_with_hazards: Str? {
+  start            | "start position and velocity" | none
+  thrust           | "thrust"                      | none
+  specific_impulse | "specific impulse"            | none
+  pointing         | "pointing"                    | none
+  fuel_gauge       | "fuel gauge"                  | "hazards and fuel gauge"
+  accelerometer    | "accelerometer"               | none
+  altimeter        | "altimeter"                   | none
+  velocimeter      | "velocimeter"                 | none
+  terrain_camera   | "terrain camera"              | none
+  hazard_camera    | none                          | "hazards and camera misses"
 }
 
 fn only(source: Source, all: Errors) -> Errors {
@@ -35,6 +37,7 @@ fn only(source: Source, all: Errors) -> Errors {
     :altimeter => errors.altimeter_m = all.altimeter_m
     :velocimeter => errors.velocimeter_m_s = all.velocimeter_m_s
     :terrain_camera => errors.terrain_camera_m = all.terrain_camera_m
+    :hazard_camera => errors.hazard_camera = all.hazard_camera
   }
 
   errors
@@ -110,15 +113,21 @@ pub fn budget(plan: Mission, seed: Int, count: TrialNumber) -> Text uses nothing
     ["", "extra kg", "extra kg", "extra kg", "miss, m", "sink, m/s", "not safe"],
   ]
 
-  for source in Source.all {
+  sources = Source.all.filter(source => only(source, plan.errors) != plan.errors.zeroed())
+  for source in sources {
+    label = source.label else continue
     errors = only(source, plan.errors)
-    if errors == plan.errors.zeroed() { continue }
-    rows.push(study.row(source.label, Mission { ..plan.without_hazards(), errors }))
+    rows.push(study.row(label, Mission { ..plan.without_hazards(), errors }))
   }
 
   rows.push(study.row("all errors", plan.without_hazards()))
   if plan != plan.without_hazards() {
     rows.push(study.row("hazards alone", plan.without_errors()))
+    for source in sources {
+      label = source.label_with_hazards else continue
+      rows.push(study.row(label, Mission { ..plan, errors: only(source, plan.errors) }))
+    }
+
     rows.push(study.row("all errors and hazards", plan))
   }
 
