@@ -175,3 +175,7 @@ test "it skips one that would lead it only a little below the floor, too" with s
 test "budget shows what the fuel gauge and the camera's misses cost over hazards" with scenarios {
   expect_golden("doubtful-gauge", "budget m.json --trials 40")
 }
+
+test "a replay says so if the routes that it could afford failed their rehearsals" with scenarios {
+  expect_golden("too-hard-a-landing", "replay m.json 1 --every 20")
+}
