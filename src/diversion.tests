@@ -1,3 +1,4 @@
+import random
 import vectors { vec3 }
 import ./flight
 import ./mission { Mission }
@@ -198,9 +199,10 @@ test "any one limit brings a rehearsal, unless the route is already too costly" 
   expect too_far is :too_costly(_) and assess(Briefing(plan), now, [disha]) == too_far
 }
 
-// Tries every delay to both gates, however costly it has become.
-fn most_fuel_left_kg(briefing: Briefing, now: Situation, site: Int) -> F64? {
-  var found_kg = List<F64>()
+// Tries every delay to both gates, however costly it has become. Returns the fuel that each route
+// with a forecast leaves, or none for one that's affordable and fails its rehearsal.
+fn every_prediction_kg(briefing: Briefing, now: Situation, site: Int) -> List<F64?> {
+  var found_kg = List<F64?>()
   for on_time in legs_on_time(briefing, now.leg, site) {
     // A slower leg isn't tried just to lighten the lander.
     cheapest = cheapest_timing(briefing, now, on_time) else continue
@@ -214,17 +216,17 @@ fn most_fuel_left_kg(briefing: Briefing, now: Situation, site: Int) -> F64? {
       forecast_kg = fuel_at_touchdown_kg(briefing, now.estimate, now.gauge_kg, leg) else continue
       if forecast_kg < briefing.lander.reserve_kg {
         found_kg.push(forecast_kg)
-      } else if rehearsal.fuel_left_kg(briefing, now, leg) is some(kg) {
-        found_kg.push(kg)
+      } else {
+        found_kg.push(rehearsal.fuel_left_kg(briefing, now, leg))
       }
     }
   }
 
-  found_kg.max()
+  found_kg
 }
 
 fn expect_best_route(plan: Mission, now: Situation, site: Int) {
-  best_kg = most_fuel_left_kg(Briefing(plan), now, site)
+  best_kg = every_prediction_kg(Briefing(plan), now, site).filter_map(kg => kg).max()
   match assess(Briefing(plan), now, [site]) {
     :accepted(route) =>
       expect route.fuel_left_kg == best_kg and route.fuel_left_kg >= plan.lander.reserve_kg
@@ -264,4 +266,72 @@ test "in the second example, the search finds as much fuel as trying every delay
       expect_best_route(plan, flown.samples[second].on_board, site)
     }
   }
+}
+
+// A lander that sees its crater late, with little fuel to spare for either of two other sites. It
+// may prefer one, turn slowly, or come down too hard wherever it goes.
+fn hard_pressed(seed: Int) -> Mission {
+  var rng = random.new(seed), plan = mission.parse(samples.golden("too-hard-a-landing.json"))
+  plan.lander.fuel_kg = mission.Positive(F64(55 + rng.below(25)))
+  plan.lander.max_turn_deg_s = if rng.below(4) == 0 {
+    none
+  } else {
+    mission.TurnRate(2.0.powi(rng.below(6)))
+  }
+
+  if rng.below(2) == 0 { plan.final_descent_m_s = 1.0 }
+  plan.sites[0].hazards[0].visible_below_m = mission.Amount(F64(10 + rng.below(50)))
+  downrange_m = mission.Offset(F64(rng.below(1000)))
+  plan.sites.push(mission.Site { ..plan.sites[bela], name: "Charu", downrange_m })
+  if rng.below(2) == 0 { plan.preferred_site = "Charu" }
+  plan
+}
+
+// Returns whether each "can't afford" in the replay went on to blame the rehearsals.
+fn expect_refusals_explained(plan: Mission) -> List<Bool> {
+  flown = flight.fly(plan, 1, 1)
+  rows = replay.timeline(plan, flown, 1).lines()[2..].map(line => "{line}")
+  var blames = List<Bool>()
+  for second, sample in flown.samples {
+    if not rows[second].contains("can't afford") {
+      expect not rows[second].contains("rehearsals")
+      continue
+    }
+
+    has_failed = plan.lander.max_turn_deg_s is not none
+      and [bela, charu].any(
+        site => every_prediction_kg(Briefing(plan), sample.on_board, site).has(none)
+      )
+    expect rows[second].contains(" kg); affordable routes failed their rehearsals") == has_failed
+    blames.push(has_failed)
+  }
+
+  blames
+}
+
+test "a refusal blames the rehearsals just when an affordable route to any site failed one" (
+  seed: u16,
+) {
+  set_time_limit(120s)
+  _ = expect_refusals_explained(hard_pressed(seed))
+}
+
+test "hard-pressed landers are refused both for fuel alone and for their rehearsals" {
+  set_time_limit(120s)
+  blames =
+    List.filled_by(100, seed => expect_refusals_explained(hard_pressed(seed))).flat_map(it => it)
+  expect blames.count(it => it) >= 5 and blames.count(it => not it) >= 5
+}
+
+test "a rehearsal that lands well, but uses the reserve, hasn't failed" {
+  var plan = samples.with_crater(samples.perfect(), 0, 29_800.0)
+  plan.errors.hazard_camera.range_m = 1e7
+  plan.lander.max_turn_deg_s = 10.0
+  plan.sites.truncate(2)
+  now = at_second(flight.fly(plan, 1, 1).log[0].second)
+  route = accepted_route(plan, now, [bela])
+  plan.lander.reserve_kg = mission.Amount(route.fuel_left_kg + 0.01)
+  expect fuel_at_touchdown_kg(Briefing(plan), now.estimate, now.gauge_kg, route.leg) is some(kg)
+    and kg > plan.lander.reserve_kg
+  expect replay.replay(plan, 1, 1, 7200).contains("can't afford Bela (predicted margin -0.01 kg)\n")
 }
