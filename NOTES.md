@@ -34,6 +34,7 @@ None.
 - A route that fails the check on the floor or the throttle range doesn't hide another gate or site that passes. A slower leg isn't tried just to lighten the lander for a later phase, with or without limits on tilt and turning. The final descent isn't held to those checks, but to the next rule.
 - A diversion is refused, as having no path, if the lander wouldn't then come down. That's when its lowest throttle exceeds its weight and slows it below 0.2 m/s in the final descent, or that descent is still unsteady after ten minutes.
 - A rehearsal is held to the floor at the end of each quarter second. It runs dry, and is given up, just as a flight would.
+- A rehearsal that lands well but uses the reserve is too costly, and a replay doesn't count it as failed. A replay shows only the first of a run of refusals, so it speaks only of that second's rehearsals.
 - The search doesn't give up on slower legs, however many rehearsals have failed.
 - For the first row of the predicted margins, at 0 s, the lander points along its first push toward the primary site, and has to turn from there.
 - A mission with no limit on tilt or turning has no rehearsal. Its prediction ignores the touchdown speed. It holds the planned paths to the floor, so a lander that meets a short phase's gate only loosely can still dip below it.

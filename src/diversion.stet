@@ -1,7 +1,7 @@
 // Decides whether the lander can afford to fly to another site.
 //
 // A diversion is one leg, which joins the plan again at a gate above the new site. A search
-// proposes that leg, and `assess` alone decides whether the fuel allows it.
+// proposes legs, and `assess` alone decides whether the fuel allows it.
 import ./briefing { Briefing, Leg, Situation }
 import ./forecast { fuel_at_touchdown_kg }
 import ./guidance { Path }
@@ -12,7 +12,9 @@ pub data Route { leg: Leg, fuel_left_kg: F64 }
 
 pub type Answer =
   | accepted(Route)
-  | too_costly(Route)  // the cheapest that was found
+  // The cheapest that was found, and whether a route that was forecast to be affordable failed its
+  // rehearsal. If one did, more fuel may not help.
+  | too_costly(Route, has_failed_rehearsal: Bool)
   // Every path would leave the throttle range, lean too far, pass below the floor, never come down
   // or fail its rehearsal.
   | no_path
@@ -147,22 +149,25 @@ pub proof fn an_abandoned_delay_never_binds(
   }
 }
 
-// Proposes the cheapest leg that it can find to any of these sites. The first site wins a tie.
-fn propose(briefing: Briefing, now: Situation, sites: [Int]) -> Leg? {
+// Proposes the legs that are worth predicting, to each of these sites in turn.
+fn propose(briefing: Briefing, now: Situation, sites: [Int]) -> List<Leg> {
   on_time = sites.flat_map(site => legs_on_time(briefing, now.leg, site))
-  legs = if briefing.has_limits() {
+  if briefing.has_limits() {
     on_time.flat_map(leg => timings_with_limits(briefing, now, leg))
   } else {
     on_time.filter_map(leg => cheapest_timing(briefing, now, leg))
   }
-
-  legs.min_by(leg => if predicted_fuel_kg(briefing, now, leg) is some(kg) {
-    -kg
-  } else {
-    F64.infinity()
-  })
 }
 
+data Prediction { leg: Leg, fuel_left_kg: F64? }
+
+// A leg that has a forecast can lose its prediction only in a rehearsal.
+fn Prediction.has_failed_rehearsal(self, briefing: Briefing, now: Situation) -> Bool {
+  @fuel_left_kg is none
+    and fuel_at_touchdown_kg(briefing, now.estimate, now.gauge_kg, @leg) is not none
+}
+
+// Answers with the route that leaves the most fuel. The first site wins a tie.
 pub fn assess(briefing: Briefing, now: Situation, sites: [Int]) -> Answer {
   // A diversion is accepted only if its predicted fuel leaves the reserve intact.
   claim if result is :accepted(route) {
@@ -192,19 +197,37 @@ pub fn assess(briefing: Briefing, now: Situation, sites: [Int]) -> Answer {
 
   // A route is offered, at any price, only if it has a forecast. It has none unless its leg and
   // every phase after it keep to the floor, the throttle range and their tilt limits.
-  claim if result is :accepted(route) | :too_costly(route) {
+  claim if result is :accepted(route) | :too_costly(route, _) {
     fuel_at_touchdown_kg(briefing, now.estimate, now.gauge_kg, route.leg) is not none
   }
 
-  claim if result is :too_costly(route) { not (route.fuel_left_kg >= briefing.lander.reserve_kg) }
+  claim if result is :too_costly(route, _) {
+    not (route.fuel_left_kg >= briefing.lander.reserve_kg)
+  }
 
-  leg = propose(briefing, now, sites) else return :no_path
-  fuel_left_kg = predicted_fuel_kg(briefing, now, leg) else return :no_path
-  route = Route { leg, fuel_left_kg }
+  // The rehearsals are blamed just when a leg that was tried was affordable, and failed its own.
+  claim if result is :too_costly(_, has_failed_rehearsal) {
+    has_failed_rehearsal
+      == (not is_unlimited and any leg in propose(briefing, now, sites) {
+        fuel_at_touchdown_kg(briefing, now.estimate, now.gauge_kg, leg) is some(forecast_kg)
+          and forecast_kg >= briefing.lander.reserve_kg
+          and rehearsal.fuel_left_kg(briefing, now, leg) is none
+      })
+  }
+
+  tried = propose(briefing, now, sites)
+    .map(leg => Prediction { leg, fuel_left_kg: predicted_fuel_kg(briefing, now, leg) })
+  best = tried.min_by(it => if it.fuel_left_kg is some(kg) { -kg } else { F64.infinity() })
+    else return :no_path
+  fuel_left_kg = best.fuel_left_kg else return :no_path
+  route = Route { leg: best.leg, fuel_left_kg }
   if route.fuel_left_kg >= briefing.lander.reserve_kg {
     :accepted(route)
   } else {
-    :too_costly(route)
+    :too_costly(
+      route,
+      briefing.has_limits() and tried.any(it => it.has_failed_rehearsal(briefing, now)),
+    )
   }
 }
 

@@ -26,12 +26,12 @@ test "a diversion may use the fuel right down to the reserve, and no more" {
   plan.lander.reserve_kg = mission.Amount(route.fuel_left_kg)
   expect assess(Briefing(plan), now, [charu]) == :accepted(route)
   plan.lander.reserve_kg = mission.Amount(route.fuel_left_kg + 1e-9)
-  expect assess(Briefing(plan), now, [charu]) == :too_costly(route)
+  expect assess(Briefing(plan), now, [charu]) == :too_costly(route, false)
 }
 
 test "a far site is affordable early, and too costly later" {
   expect assess(Briefing(samples.perfect()), at_second(700), [disha]) is :accepted(_)
-  expect assess(Briefing(samples.perfect()), at_second(980), [disha]) is :too_costly(_)
+  expect assess(Briefing(samples.perfect()), at_second(980), [disha]) is :too_costly(_, _)
 }
 
 test "the cheapest site is chosen, in whatever order they're listed" {
@@ -196,7 +196,7 @@ test "any one limit brings a rehearsal, unless the route is already too costly" 
   }
 
   expect assess(Briefing(plan), now, [bela]) is not :accepted(_)
-  expect too_far is :too_costly(_) and assess(Briefing(plan), now, [disha]) == too_far
+  expect too_far is :too_costly(_, _) and assess(Briefing(plan), now, [disha]) == too_far
 }
 
 // Tries every delay to both gates, however costly it has become. Returns the fuel that each route
@@ -230,7 +230,7 @@ fn expect_best_route(plan: Mission, now: Situation, site: Int) {
   match assess(Briefing(plan), now, [site]) {
     :accepted(route) =>
       expect route.fuel_left_kg == best_kg and route.fuel_left_kg >= plan.lander.reserve_kg
-    :too_costly(route) =>
+    :too_costly(route, _) =>
       expect route.fuel_left_kg == best_kg and route.fuel_left_kg < plan.lander.reserve_kg
     :no_path => expect best_kg is none
   }
@@ -253,7 +253,7 @@ test "a route that the forecast can afford is too costly if its rehearsal uses t
   plan.lander.reserve_kg = mission.Amount(route.fuel_left_kg)
   expect assess(Briefing(plan), now, [bela]) == :accepted(route)
   plan.lander.reserve_kg = mission.Amount(route.fuel_left_kg + 1e-9)
-  expect assess(Briefing(plan), now, [bela]) == :too_costly(route)
+  expect assess(Briefing(plan), now, [bela]) == :too_costly(route, false)
   expect fuel_at_touchdown_kg(Briefing(plan), now.estimate, now.gauge_kg, route.leg) is some(kg)
     and kg > plan.lander.reserve_kg
 }

@@ -126,7 +126,7 @@ fn Pilot.try_to_divert(edit self) {
   if answer is :accepted(route) { @helm.begin(route.leg) }
 
   // It asks again each second, and only the first of a run of refusals is worth noting.
-  was_refused = @log.last()?.happening is some(:asked_to_divert(:too_costly(_) | :no_path))
+  was_refused = @log.last()?.happening is some(:asked_to_divert(:too_costly(_, _) | :no_path))
   if answer is :accepted(_) or not was_refused { @note(:asked_to_divert(answer)) }
 }
 

@@ -43,7 +43,7 @@ test "a diversion that would use the reserve is refused, and the lander carries 
   var plan = with_crater(samples.perfect(), 0, 40.0)
   plan.lander.reserve_kg = 40.0
   flown = flight.fly(plan, 1, 1)
-  expect flown.log.size == 2 and flown.log[1].happening is :asked_to_divert(:too_costly(_))
+  expect flown.log.size == 2 and flown.log[1].happening is :asked_to_divert(:too_costly(_, _))
   expect flown.ending.site == 0 and outcome_of(plan, flown) == :on_hazard
 }
 
@@ -164,7 +164,7 @@ test "a sensor's errors change nothing in a flight before its first reading" (
 test "a pilot that was refused keeps asking, even once the hazard is out of sight" {
   var (pilot, world) = flown_for(samples.perfect(), 980)
   for _ in 0..4 { fly_tick(edit pilot, edit world, [0], -30.0) }
-  expect pilot.helm.leg.site == 0 and pilot.log[1].happening is :asked_to_divert(:too_costly(_))
+  expect pilot.helm.leg.site == 0 and pilot.log[1].happening is :asked_to_divert(:too_costly(_, _))
   for _ in 0..4 { fly_tick(edit pilot, edit world, [], 0.0) }
   expect pilot.helm.leg.site == 1
 }
@@ -361,7 +361,7 @@ test "when every site is too costly, the refusal names the cheapest, preferred o
   var plan = with_crater(samples.perfect(), 0, 40.0)
   plan.lander.reserve_kg = 40.0
   flown = flight.fly(preferring(plan, each(1, 2, 3)), 1, 1)
-  expect flown.log[1].happening is :asked_to_divert(:too_costly(route)) and route.leg.site == 1
+  expect flown.log[1].happening is :asked_to_divert(:too_costly(route, _)) and route.leg.site == 1
   expect flown == flight.fly(plan, 1, 1)
 }
 

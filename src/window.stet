@@ -41,7 +41,7 @@ pub fn last_chance(briefing: Briefing, flown: Flight, site: Int) -> LastChance? 
         seconds_before_end: flown.ending.truth.seconds - sample.truth.seconds,
         is_ended_by_fuel,
       }
-      :too_costly(_) => is_ended_by_fuel = true
+      :too_costly(_, _) => is_ended_by_fuel = true
       :no_path => is_ended_by_fuel = false
     }
   }

@@ -44,7 +44,8 @@ fn last_chances(plan: Mission, trials: [Trial], ideal: Trial) -> Text {
 
 fn margin_cell(plan: Mission, answer: Answer) -> Text {
   match answer {
-    :accepted(route) | :too_costly(route) => fixed(route.fuel_left_kg - plan.lander.reserve_kg, 2)
+    :accepted(route) | :too_costly(route, _) =>
+      fixed(route.fuel_left_kg - plan.lander.reserve_kg, 2)
     :no_path => "no path"
   }
 }
