@@ -1,4 +1,5 @@
 # Reviews
+Each review describes the program at the commit that it names. Both bugs, and gaps 3, 7 and 8, have since been mended. The owner has left the other gaps as they are.
 
 ## 2027-01-08, at 7ad740f
 One bug was found, and four gaps are left for the owner to decide.
