@@ -10,6 +10,16 @@ fn refusal(message: Str) -> CommandResult {
   CommandResult { exit_code: 2, stderr: "lunar-descent: {message}\n" }
 }
 
+// Runs a command on golden/NAME.json, and expects golden/NAME.txt.
+fn expect_golden(name: Str, arguments: Str) {
+  with_tool(() => {
+    write_file("m.json", samples.golden("{name}.json"))
+    expect run_command(arguments) == CommandResult { stdout: samples.golden("{name}.txt") }
+  })
+}
+
+// The command line and the mission file
+
 test "run flies the trials that are asked for" with scenarios {
   with_tool(() => {
     expect run_command("run m.json --trials 3 --seed -4")
@@ -40,6 +50,31 @@ test "a mission that's missing or wrong is refused" with scenarios {
   })
 }
 
+test "a tilt limit of 90 degrees is a wrong mission" with scenarios {
+  with_tool(() => {
+    write_file(
+      "m.json",
+      samples.golden("held-upright.json").replace(`"max_tilt_deg": 25`, `"max_tilt_deg": 90`),
+    )
+    expect run_command("run m.json")
+      == refusal(`m.json: "phases[0].max_tilt_deg": must be from 1 to 89`)
+  })
+}
+
+test "preferring an unlisted site, or the primary one, is a wrong mission" with scenarios {
+  (name, arguments) = each((`"charu"`, "run m.json"), (`"Asha"`, "replay m.json 1"))
+  with_tool(() => {
+    field = `"preferred_site": `
+    write_file(
+      "m.json",
+      samples.golden("trusted-backup.json").replace(field + `"Charu"`, field + name),
+    )
+    expect run_command(arguments) == refusal(
+      "m.json: preferred_site must be the name of a listed site other than the primary one"
+    )
+  })
+}
+
 test "a wrong command line is refused" with scenarios {
   with_tool(() => {
     for arguments in [
@@ -63,52 +98,23 @@ test "a reader that goes away ends the tool quietly" with scenarios {
   })
 }
 
-// Runs a command on golden/NAME.json, and expects golden/NAME.txt.
-fn expect_golden(name: Str, arguments: Str) {
-  with_tool(() => {
-    write_file("m.json", samples.golden("{name}.json"))
-    expect run_command(arguments) == CommandResult { stdout: samples.golden("{name}.txt") }
-  })
-}
+// Tilt and turning
 
 test "a lander keeps to each phase's tilt limit, even if it then misses its gates" with scenarios {
   expect_golden("held-upright", "replay m.json 1 --every 3")
-}
-
-test "a tilt limit of 90 degrees is a wrong mission" with scenarios {
-  with_tool(() => {
-    write_file(
-      "m.json",
-      samples.golden("held-upright.json").replace(`"max_tilt_deg": 25`, `"max_tilt_deg": 90`),
-    )
-    expect run_command("run m.json")
-      == refusal(`m.json: "phases[0].max_tilt_deg": must be from 1 to 89`)
-  })
 }
 
 test "a lander that turns slowly overshoots, and comes back" with scenarios {
   expect_golden("slow-turn", "replay m.json 1 --every 2")
 }
 
-test "a run counts the trials that tipped over, and shows the tilt at touchdown" with scenarios {
-  expect_golden("narrow-legs", "run m.json --trials 8")
+// Sensors
+
+test "a velocimeter that's never read doesn't crash the lander by its bias" with scenarios {
+  expect_golden("no-velocimeter", "replay m.json 7 --every 200")
 }
 
-test "budget counts a flight that tipped over as lost" with scenarios {
-  expect_golden("still-leaning", "budget m.json --trials 3")
-}
-
-test "a diversion whose rehearsal lands too hard is no path" with scenarios {
-  expect_golden("no-room-to-brake", "replay m.json 1 --every 10")
-}
-
-test "a leg that fails its rehearsal doesn't hide a slower one" with scenarios {
-  expect_golden("gentler-diversion", "replay m.json 1 --every 3")
-}
-
-test "last chances and predicted margins are rehearsed too" with scenarios {
-  expect_golden("earlier-last-chance", "run m.json --trials 1")
-}
+// Choosing a site
 
 test "a lander diverts to the preferred site, though another would leave more fuel" with scenarios {
   expect_golden("trusted-backup", "replay m.json 1 --every 10")
@@ -134,18 +140,14 @@ test "a run's trials divert to the preferred site" with scenarios {
   expect_golden("twenty-preferring", "run m.json --trials 20")
 }
 
-test "preferring an unlisted site, or the primary one, is a wrong mission" with scenarios {
-  (name, arguments) = each((`"charu"`, "run m.json"), (`"Asha"`, "replay m.json 1"))
-  with_tool(() => {
-    field = `"preferred_site": `
-    write_file(
-      "m.json",
-      samples.golden("trusted-backup.json").replace(field + `"Charu"`, field + name),
-    )
-    expect run_command(arguments) == refusal(
-      "m.json: preferred_site must be the name of a listed site other than the primary one"
-    )
-  })
+// Choosing a gate, and when to reach it
+
+test "a lander waits until it can skip a gate that would lead it into the ground" with scenarios {
+  expect_golden("into-the-ground", "replay m.json 1 --every 20")
+}
+
+test "a lander skips a gate that would lead it only a little below the floor" with scenarios {
+  expect_golden("under-the-floor", "replay m.json 1 --every 20")
 }
 
 test "a second diversion arrives on time, however slow the first one was" with scenarios {
@@ -160,22 +162,34 @@ test "a second diversion whose gate is overdue is timed from now" with scenarios
   expect_golden("already-late", "replay m.json 1 --every 25")
 }
 
-test "a velocimeter that's never read doesn't crash the lander by its bias" with scenarios {
-  expect_golden("no-velocimeter", "replay m.json 7 --every 200")
+// Rehearsals
+
+test "a diversion whose rehearsal lands too hard is no path" with scenarios {
+  expect_golden("no-room-to-brake", "replay m.json 1 --every 10")
 }
 
-test "a lander waits until it can skip a gate that would lead it into the ground" with scenarios {
-  expect_golden("into-the-ground", "replay m.json 1 --every 20")
-}
-
-test "it skips one that would lead it only a little below the floor, too" with scenarios {
-  expect_golden("under-the-floor", "replay m.json 1 --every 20")
-}
-
-test "budget shows what the fuel gauge and the camera's misses cost over hazards" with scenarios {
-  expect_golden("doubtful-gauge", "budget m.json --trials 40")
+test "a leg that fails its rehearsal doesn't hide a slower one" with scenarios {
+  expect_golden("gentler-diversion", "replay m.json 1 --every 3")
 }
 
 test "a replay says so if the routes that it could afford failed their rehearsals" with scenarios {
   expect_golden("too-hard-a-landing", "replay m.json 1 --every 20")
+}
+
+test "last chances and predicted margins are rehearsed too" with scenarios {
+  expect_golden("earlier-last-chance", "run m.json --trials 1")
+}
+
+// Outcomes and budgets
+
+test "a run counts the trials that tipped over, and shows the tilt at touchdown" with scenarios {
+  expect_golden("narrow-legs", "run m.json --trials 8")
+}
+
+test "budget counts a flight that tipped over as lost" with scenarios {
+  expect_golden("still-leaning", "budget m.json --trials 3")
+}
+
+test "budget shows what the fuel gauge and the camera's misses cost over hazards" with scenarios {
+  expect_golden("doubtful-gauge", "budget m.json --trials 40")
 }
