@@ -50,6 +50,15 @@ test "a mission that's missing or wrong is refused" with scenarios {
   })
 }
 
+test "a misspelled name is a wrong mission" with scenarios {
+  with_tool(() => {
+    write_file("m.json", samples.golden("short-of-fuel.json").replace(`"sink_m_s"`, `"sink_ms"`))
+    expect run_command("budget m.json") == refusal(
+      `m.json: "phases[0].to": line 14: sink_ms isn't allowed here. Did you mean sink_m_s?`
+    )
+  })
+}
+
 test "a tilt limit of 90 degrees is a wrong mission" with scenarios {
   with_tool(() => {
     write_file(
@@ -116,12 +125,28 @@ test "a velocimeter that's never read doesn't crash the lander by its bias" with
 
 // Choosing a site
 
+test "the first listed of two sites that cost the same is chosen" with scenarios {
+  expect_golden("tied-sites", "replay m.json 1 --every 20")
+}
+
+test "a crater rules out a site whose edge it only just reaches" with scenarios {
+  expect_golden("wide-crater", "replay m.json 1 --every 20")
+}
+
+test "a lander that can't afford another site carries on to its own" with scenarios {
+  expect_golden("short-of-fuel", "replay m.json 1 --every 20")
+}
+
 test "a lander diverts to the preferred site, though another would leave more fuel" with scenarios {
   expect_golden("trusted-backup", "replay m.json 1 --every 10")
 }
 
 test "a lander with limits diverts to the preferred site too" with scenarios {
   expect_golden("farthest-backup", "replay m.json 1 --every 10")
+}
+
+test "a preferred site that's out of reach is passed over" with scenarios {
+  expect_golden("preference-out-of-reach", "replay m.json 1 --every 20")
 }
 
 test "a preferred site that's ruled out in the same second is passed over" with scenarios {
@@ -141,6 +166,10 @@ test "a run's trials divert to the preferred site" with scenarios {
 }
 
 // Choosing a gate, and when to reach it
+
+test "a diversion from the final descent climbs back to the last gate" with scenarios {
+  expect_golden("back-up-to-the-gate", "replay m.json 1 --every 10")
+}
 
 test "a lander waits until it can skip a gate that would lead it into the ground" with scenarios {
   expect_golden("into-the-ground", "replay m.json 1 --every 20")
@@ -181,6 +210,14 @@ test "last chances and predicted margins are rehearsed too" with scenarios {
 }
 
 // Outcomes and budgets
+
+test "a replay follows a lander that's left in orbit until it's given up" with scenarios {
+  expect_golden("left-in-orbit", "replay m.json 1 --every 3600")
+}
+
+test "a run whose trials are all left in orbit has every section" with scenarios {
+  expect_golden("all-left-in-orbit", "run m.json --trials 2")
+}
 
 test "a run counts the trials that tipped over, and shows the tilt at touchdown" with scenarios {
   expect_golden("narrow-legs", "run m.json --trials 8")
