@@ -37,7 +37,8 @@ fn delayed(leg: Leg, delay_s: Int) -> Leg {
   Leg { ..leg, ticks_left: leg.ticks_left + ticks, delay_ticks: leg.delay_ticks + ticks }
 }
 
-// Returns the fuel that's left at the end of the leg, or none if it can't be flown.
+// Returns the fuel that's left at the end of the leg, or none if it's too short to plan or can't
+// be flown.
 fn fuel_at_gate_kg(briefing: Briefing, now: Situation, leg: Leg) -> F64? {
   claim if result is not none {
     leg.seconds_left() >= 4.0
@@ -55,17 +56,7 @@ fn fuel_at_gate_kg(briefing: Briefing, now: Situation, leg: Leg) -> F64? {
   }
 
   if leg.seconds_left() < guidance.shortest_s { return none }
-  path = Path(now.estimate, briefing.gate(leg), leg.seconds_left())
-  if not (path.lowest_altitude_m() >= briefing.diversion_floor_m) { return none }
-
-  // Most paths that are too quick fail at once, so this saves following them.
-  if not forecast.can_push(briefing.lander, now.gauge_kg, path.push_at(0.0).length()) {
-    return none
-  }
-
-  if not forecast.keeps_to_tilt(path, briefing.max_tilt_deg(leg)) { return none }
-  cost = forecast.path_cost(briefing.lander, path, now.gauge_kg)
-  if cost.is_within_throttle { cost.fuel_left_kg } else { none }
+  forecast.fuel_after_leg_kg(briefing, now.estimate, now.gauge_kg, leg)
 }
 
 // The forecast, unless it's affordable and the lander has limits. Then a rehearsal decides.

@@ -23,7 +23,7 @@ fn burned_kg(lander: Lander, fuel_kg: F64, push_m_s2: F64, seconds: F64) -> F64 
   max(wanted_kg, lander.throttle.min_n * seconds / lander.exhaust_m_s())
 }
 
-pub fn can_push(lander: Lander, fuel_kg: F64, push_m_s2: F64) -> Bool {
+fn can_push(lander: Lander, fuel_kg: F64, push_m_s2: F64) -> Bool {
   lander.throttle.min_n <= push_m_s2 * mass_kg(lander, fuel_kg) <= lander.throttle.max_n
 }
 
@@ -55,6 +55,19 @@ pub fn path_cost(lander: Lander, path: Path, fuel_kg: F64) -> Cost {
   }
 
   Cost { fuel_left_kg: left_kg, is_within_throttle }
+}
+
+// The fuel that's left after flying `leg` from this state. Returns none if its path would pass
+// below the floor, or leave the throttle range or its tilt limit.
+pub fn fuel_after_leg_kg(briefing: Briefing, start: State, fuel_kg: F64, leg: Leg) -> F64? {
+  path = Path(start, briefing.gate(leg), leg.seconds_left())
+  if not (path.lowest_altitude_m() >= briefing.diversion_floor_m) { return none }
+
+  // Most paths that are too quick fail at once, so this saves following them.
+  if not can_push(briefing.lander, fuel_kg, path.push_at(0.0).length()) { return none }
+  if not keeps_to_tilt(path, briefing.max_tilt_deg(leg)) { return none }
+  cost = path_cost(briefing.lander, path, fuel_kg)
+  if cost.is_within_throttle { cost.fuel_left_kg } else { none }
 }
 
 // A lander that's directly above its site.
@@ -151,14 +164,8 @@ pub fn fuel_at_touchdown_kg(briefing: Briefing, estimate: State, fuel_kg: F64, l
     invariant path_cost.calls.size == phase - leg.phase
 
     next = if phase == leg.phase { leg } else { briefing.leg(leg.site, phase) }
-    gate = briefing.gate(next)
-    path = Path(state, gate, next.seconds_left())
-    if not (path.lowest_altitude_m() >= briefing.diversion_floor_m) { return none }
-    if not keeps_to_tilt(path, briefing.max_tilt_deg(next)) { return none }
-    cost = path_cost(briefing.lander, path, left_kg)
-    if not cost.is_within_throttle { return none }
-    left_kg = cost.fuel_left_kg
-    state = gate
+    left_kg = try fuel_after_leg_kg(briefing, state, left_kg, next)
+    state = briefing.gate(next)
   }
 
   top = Descent { altitude_m: state.altitude_m(), sink_m_s: state.sink_m_s(), fuel_kg: left_kg }
