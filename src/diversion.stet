@@ -5,16 +5,18 @@
 import ./briefing { Briefing, Leg, Situation }
 import ./forecast { fuel_at_touchdown_kg }
 import ./guidance { Path }
-import ./moon
+import ./moon { State }
 import ./rehearsal
 
 pub data Route { leg: Leg, fuel_left_kg: F64 }
 
+// Why no affordable route was found. If one that was forecast to be affordable failed its
+// rehearsal, more fuel may not help.
+pub type Cause = fuel_alone | failed_rehearsals
+
 pub type Answer =
   | accepted(Route)
-  // The cheapest that was found, and whether a route that was forecast to be affordable failed its
-  // rehearsal. If one did, more fuel may not help.
-  | too_costly(Route, has_failed_rehearsal: Bool)
+  | too_costly(cheapest: Route, Cause)
   // Every path would leave the throttle range, lean too far, pass below the floor, never come down
   // or fail its rehearsal.
   | no_path
@@ -39,73 +41,122 @@ fn delayed(leg: Leg, delay_s: Int) -> Leg {
 
 // Returns the fuel that's left at the end of the leg, or none if it's too short to plan or can't
 // be flown.
-fn fuel_at_gate_kg(briefing: Briefing, now: Situation, leg: Leg) -> F64? {
+fn fuel_at_gate_kg(briefing: Briefing, now: Situation, leg: Leg, gate: State) -> F64? {
+  proved require briefing.gate(leg) returns _, identical(gate, briefing.gate(leg))
+
   claim if result is not none {
     leg.seconds_left() >= 4.0
-      and Path(now.estimate, briefing.gate(leg), leg.seconds_left()).lowest_altitude_m()
+      and Path(now.estimate, gate, leg.seconds_left()).lowest_altitude_m()
         >= briefing.diversion_floor_m
       and forecast.path_cost(
         briefing.lander,
-        Path(now.estimate, briefing.gate(leg), leg.seconds_left()),
+        Path(now.estimate, gate, leg.seconds_left()),
         now.gauge_kg,
       ).is_within_throttle
       and forecast.keeps_to_tilt(
-        Path(now.estimate, briefing.gate(leg), leg.seconds_left()),
+        Path(now.estimate, gate, leg.seconds_left()),
         briefing.phases[leg.phase].max_tilt_deg,
       )
   }
 
   if leg.seconds_left() < guidance.shortest_s { return none }
-  forecast.fuel_after_leg_kg(briefing, now.estimate, now.gauge_kg, leg)
+  path = Path(now.estimate, gate, leg.seconds_left())
+  forecast.fuel_after_leg_kg(briefing, leg, path, now.gauge_kg)
 }
 
-// The forecast, unless it's affordable and the lander has limits. Then a rehearsal decides.
-fn predicted_fuel_kg(briefing: Briefing, now: Situation, leg: Leg) -> F64? {
-  forecast_kg = try fuel_at_touchdown_kg(briefing, now.estimate, now.gauge_kg, leg)
-  if briefing.has_limits() and forecast_kg >= briefing.lander.reserve_kg {
-    rehearsal.fuel_left_kg(briefing, now, leg)
+// A leg that can be flown, and the fuel that's left at its gate.
+data Timing { leg: Leg, gate_kg: F64 }
+
+// Delays a leg by more and more, and returns the timings that can be flown. Once it has one, it
+// asks `goes_on` at each delay, with the latest timing and what `fuel_at_gate_kg` says of this one.
+fn walk_delays(
+  briefing: Briefing,
+  now: Situation,
+  on_time: Leg,
+  goes_on: fn(Timing, F64?) -> Bool,
+) -> List<Timing> {
+  claim every timing in result {
+    timing.leg.site == on_time.site
+      and fuel_at_gate_kg(briefing, now, timing.leg, briefing.gate(timing.leg)) is not none
+  }
+
+  gate = briefing.gate(on_time)  // A delay doesn't move it, and it's slow to work out.
+  var timings = List<Timing>()
+  for delay_s in delays_s {
+    leg = delayed(on_time, delay_s)
+    left_kg = fuel_at_gate_kg(briefing, now, leg, gate)
+    if timings.last() is some(latest) and not goes_on(latest, left_kg) { break }
+    if left_kg is some(gate_kg) { timings.push(Timing { leg, gate_kg }) }
+  }
+
+  timings
+}
+
+// How the rest of the flight would go. A route that lands may still be too costly.
+type Prediction = lands(fuel_left_kg: F64) | no_forecast | failed_rehearsal
+
+fn Prediction.is_affordable(self, briefing: Briefing) -> Bool {
+  self is :lands(fuel_left_kg) and fuel_left_kg >= briefing.lander.reserve_kg
+}
+
+fn by_forecast(briefing: Briefing, now: Situation, leg: Leg) -> Prediction {
+  fuel_left_kg =
+    fuel_at_touchdown_kg(briefing, now.estimate, now.gauge_kg, leg) else return :no_forecast
+  :lands(fuel_left_kg)
+}
+
+// Only a route that the forecast can afford is worth rehearsing.
+fn by_rehearsal(briefing: Briefing, now: Situation, leg: Leg) -> Prediction {
+  unrehearsed = by_forecast(briefing, now, leg)
+  if not unrehearsed.is_affordable(briefing) { return unrehearsed }
+  fuel_left_kg = rehearsal.fuel_left_kg(briefing, now, leg) else return :failed_rehearsal
+  :lands(fuel_left_kg)
+}
+
+// A leg that the search has tried.
+data Candidate { leg: Leg, prediction: Prediction }
+
+fn Candidate.route(self) -> Route? {
+  if @prediction is :lands(fuel_left_kg) { Route { leg: @leg, fuel_left_kg } } else { none }
+}
+
+// Its leg can be flown, and was predicted in the way that this lander calls for.
+spec fn Candidate.is_sound(self, briefing: Briefing, now: Situation) -> Bool {
+  fuel_at_gate_kg(briefing, now, @leg, briefing.gate(@leg)) is not none
+    and if briefing.has_limits() {
+      by_rehearsal(briefing, now, @leg) returns _
+        and identical(@prediction, by_rehearsal(briefing, now, @leg))
+    } else {
+      by_forecast(briefing, now, @leg) returns _
+        and identical(@prediction, by_forecast(briefing, now, @leg))
+    }
+}
+
+// Predicts each timing of this leg that could be the best.
+fn try_timings(briefing: Briefing, now: Situation, on_time: Leg) -> List<Candidate> {
+  claim every tried in result {
+    tried.leg.site == on_time.site and tried.is_sound(briefing, now)
+  }
+
+  if briefing.has_limits() {
+    // The cheapest timing may fail its rehearsal, or burn more in it than a slower one. So the
+    // delay goes on for as long as it saves fuel or the forecast can afford it.
+    timings = walk_delays(briefing, now, on_time, (latest, next_kg) => {
+      kg = next_kg else return true
+      kg > latest.gate_kg or by_forecast(briefing, now, latest.leg).is_affordable(briefing)
+    })
+
+    timings.map(it => Candidate { leg: it.leg, prediction: by_rehearsal(briefing, now, it.leg) })
   } else {
-    forecast_kg
+    // The delay goes on only while it saves fuel, so the last timing is the cheapest.
+    timings = walk_delays(briefing, now, on_time, (latest, next_kg) => {
+      kg = next_kg else return false
+      kg > latest.gate_kg
+    })
+
+    leg = timings.last()?.leg else return []
+    [Candidate { leg, prediction: by_forecast(briefing, now, leg) }]
   }
-}
-
-// Delays the leg by more and more, until it can be flown and more delay would only cost fuel.
-fn cheapest_timing(briefing: Briefing, now: Situation, on_time: Leg) -> Leg? {
-  claim if result is some(leg) {
-    leg.site == on_time.site and fuel_at_gate_kg(briefing, now, leg) is not none
-  }
-
-  var best: (Leg, F64)? = none
-  for delay_s in delays_s {
-    leg = delayed(on_time, delay_s)
-    left_kg = fuel_at_gate_kg(briefing, now, leg)
-    if best is some((_, best_kg)) and not (left_kg is some(kg) and kg > best_kg) { break }
-    if left_kg is some(kg) { best = (leg, kg) }
-  }
-
-  best?.0
-}
-
-// The timings that are worth predicting for a lander with limits. The cheapest may fail its
-// rehearsal, or burn more in it than a slower one, so the delay goes on for as long as it saves
-// fuel or the forecast can afford it.
-fn timings_with_limits(briefing: Briefing, now: Situation, on_time: Leg) -> List<Leg> {
-  claim every leg in result {
-    leg.site == on_time.site and fuel_at_gate_kg(briefing, now, leg) is not none
-  }
-
-  var legs = List<Leg>(), previous_kg = -F64.infinity(), was_affordable = false
-  for delay_s in delays_s {
-    leg = delayed(on_time, delay_s)
-    left_kg = fuel_at_gate_kg(briefing, now, leg) else continue
-    if not (left_kg > previous_kg or was_affordable) { break }
-    legs.push(leg)
-    previous_kg = left_kg
-    was_affordable = fuel_at_touchdown_kg(briefing, now.estimate, now.gauge_kg, leg) is some(kg)
-      and kg >= briefing.lander.reserve_kg
-  }
-
-  legs
 }
 
 // The legs that would reach this phase's gate, or the next one's, on time. This phase's gate is on
@@ -140,85 +191,68 @@ pub proof fn an_abandoned_delay_never_binds(
   }
 }
 
-// Proposes the legs that are worth predicting, to each of these sites in turn.
-fn propose(briefing: Briefing, now: Situation, sites: [Int]) -> List<Leg> {
-  on_time = sites.flat_map(site => legs_on_time(briefing, now.leg, site))
-  if briefing.has_limits() {
-    on_time.flat_map(leg => timings_with_limits(briefing, now, leg))
-  } else {
-    on_time.filter_map(leg => cheapest_timing(briefing, now, leg))
-  }
-}
+// The candidates for each of these sites in turn.
+fn propose(briefing: Briefing, now: Situation, sites: [Int]) -> List<Candidate> {
+  claim every tried in result { sites.has(tried.leg.site) and tried.is_sound(briefing, now) }
 
-data Prediction { leg: Leg, fuel_left_kg: F64? }
-
-// A leg that has a forecast can lose its prediction only in a rehearsal.
-fn Prediction.has_failed_rehearsal(self, briefing: Briefing, now: Situation) -> Bool {
-  @fuel_left_kg is none
-    and fuel_at_touchdown_kg(briefing, now.estimate, now.gauge_kg, @leg) is not none
+  sites
+    .flat_map(site => legs_on_time(briefing, now.leg, site))
+    .flat_map(on_time => try_timings(briefing, now, on_time))
 }
 
 // Answers with the route that leaves the most fuel. The first site wins a tie.
 pub fn assess(briefing: Briefing, now: Situation, sites: [Int]) -> Answer {
-  // A diversion is accepted only if its predicted fuel leaves the reserve intact.
-  claim if result is :accepted(route) {
-    predicted_fuel_kg(briefing, now, route.leg) == route.fuel_left_kg
-      and route.fuel_left_kg >= briefing.lander.reserve_kg
-  }
-
-  // With no limits, that's the forecast. With any, the forecast has to leave the reserve too, and
-  // the route has passed a rehearsal, which gives its fuel.
   spec is_unlimited = briefing.lander.max_turn_deg_s is none
     and briefing.lander.max_touchdown_tilt_deg is none
     and every phase in briefing.phases { phase.max_tilt_deg is none }
-  claim if result is :accepted(route) {
+
+  // A route is accepted just when its predicted fuel leaves the reserve intact.
+  claim if result is :accepted(route) | :too_costly(route, _) {
+    (result is :accepted(_)) == (route.fuel_left_kg >= briefing.lander.reserve_kg)
+  }
+
+  // A route is offered, at any price, only if it has a forecast. It has none unless its leg and
+  // every phase after it keep to the floor, the throttle range and their tilt limits. An accepted
+  // route's forecast leaves the reserve too. That's its predicted fuel if there are no limits, and
+  // with any, the route has passed a rehearsal, which gives its fuel.
+  claim if result is :accepted(route) | :too_costly(route, _) {
     fuel_at_touchdown_kg(briefing, now.estimate, now.gauge_kg, route.leg) is some(forecast_kg)
-      and forecast_kg >= briefing.lander.reserve_kg
-      and if is_unlimited {
-        forecast_kg == route.fuel_left_kg
-      } else {
-        rehearsal.fuel_left_kg(briefing, now, route.leg) == route.fuel_left_kg
+      and if result is :accepted(_) {
+        forecast_kg >= briefing.lander.reserve_kg
+          and if is_unlimited {
+            forecast_kg == route.fuel_left_kg
+          } else {
+            rehearsal.fuel_left_kg(briefing, now, route.leg) == route.fuel_left_kg
+          }
       }
   }
 
   // It only goes where it was asked to, and never by a leg that can't be flown.
   claim if result is :accepted(route) {
-    sites.has(route.leg.site) and fuel_at_gate_kg(briefing, now, route.leg) is not none
-  }
-
-  // A route is offered, at any price, only if it has a forecast. It has none unless its leg and
-  // every phase after it keep to the floor, the throttle range and their tilt limits.
-  claim if result is :accepted(route) | :too_costly(route, _) {
-    fuel_at_touchdown_kg(briefing, now.estimate, now.gauge_kg, route.leg) is not none
-  }
-
-  claim if result is :too_costly(route, _) {
-    not (route.fuel_left_kg >= briefing.lander.reserve_kg)
+    sites.has(route.leg.site)
+      and fuel_at_gate_kg(briefing, now, route.leg, briefing.gate(route.leg)) is not none
   }
 
   // The rehearsals are blamed just when a leg that was tried was affordable, and failed its own.
-  claim if result is :too_costly(_, has_failed_rehearsal) {
-    has_failed_rehearsal
-      == (not is_unlimited and any leg in propose(briefing, now, sites) {
-        fuel_at_touchdown_kg(briefing, now.estimate, now.gauge_kg, leg) is some(forecast_kg)
+  claim if result is :too_costly(_, cause) {
+    (cause == :failed_rehearsals)
+      == (not is_unlimited and any tried in propose(briefing, now, sites) {
+        fuel_at_touchdown_kg(briefing, now.estimate, now.gauge_kg, tried.leg) is some(forecast_kg)
           and forecast_kg >= briefing.lander.reserve_kg
-          and rehearsal.fuel_left_kg(briefing, now, leg) is none
+          and rehearsal.fuel_left_kg(briefing, now, tried.leg) is none
       })
   }
 
-  tried = propose(briefing, now, sites)
-    .map(leg => Prediction { leg, fuel_left_kg: predicted_fuel_kg(briefing, now, leg) })
-  best = tried.min_by(it => if it.fuel_left_kg is some(kg) { -kg } else { F64.infinity() })
+  candidates = propose(briefing, now, sites)
+  best = candidates.filter_map(it => it.route()).min_by(route => -route.fuel_left_kg)
     else return :no_path
-  fuel_left_kg = best.fuel_left_kg else return :no_path
-  route = Route { leg: best.leg, fuel_left_kg }
-  if route.fuel_left_kg >= briefing.lander.reserve_kg {
-    :accepted(route)
+  prove Candidate { leg: best.leg, prediction: :lands(best.fuel_left_kg) }.is_sound(briefing, now)
+  if best.fuel_left_kg >= briefing.lander.reserve_kg {
+    :accepted(best)
+  } else if candidates.any(it => it.prediction is :failed_rehearsal) {
+    :too_costly(best, :failed_rehearsals)
   } else {
-    :too_costly(
-      route,
-      briefing.has_limits() and tried.any(it => it.has_failed_rehearsal(briefing, now)),
-    )
+    :too_costly(best, :fuel_alone)
   }
 }
 

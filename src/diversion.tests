@@ -26,7 +26,7 @@ test "a diversion may use the fuel right down to the reserve, and no more" {
   plan.lander.reserve_kg = mission.Amount(route.fuel_left_kg)
   expect assess(Briefing(plan), now, [charu]) == :accepted(route)
   plan.lander.reserve_kg = mission.Amount(route.fuel_left_kg + 1e-9)
-  expect assess(Briefing(plan), now, [charu]) == :too_costly(route, false)
+  expect assess(Briefing(plan), now, [charu]) == :too_costly(route, :fuel_alone)
 }
 
 test "a far site is affordable early, and too costly later" {
@@ -199,20 +199,41 @@ test "any one limit brings a rehearsal, unless the route is already too costly" 
   expect too_far is :too_costly(_, _) and assess(Briefing(plan), now, [disha]) == too_far
 }
 
+// The leg with each delay of up to an hour.
+fn every_timing(on_time: Leg) -> List<Leg> {
+  var legs = List<Leg>(), delay_s = 0
+  while delay_s <= 3600 {
+    legs.push(Leg { ..on_time, ticks_left: on_time.ticks_left + 4 * delay_s })
+    delay_s += max(delay_s / 10, 1)
+  }
+
+  legs
+}
+
+// The first of these that can be flown, and that the next one doesn't improve on.
+fn first_unbeaten(briefing: Briefing, now: Situation, legs: [Leg]) -> Leg? {
+  gate_kg = legs.map(leg => fuel_at_gate_kg(briefing, now, leg, briefing.gate(leg))) + [none]
+  for i, leg in legs {
+    kg = gate_kg[i] else continue
+    if not (gate_kg[i + 1] is some(next_kg) and next_kg > kg) { return leg }
+  }
+
+  none
+}
+
 // Tries every delay to both gates, however costly it has become. Returns the fuel that each route
 // with a forecast leaves, or none for one that's affordable and fails its rehearsal.
 fn every_prediction_kg(briefing: Briefing, now: Situation, site: Int) -> List<F64?> {
   var found_kg = List<F64?>()
   for on_time in legs_on_time(briefing, now.leg, site) {
+    legs = every_timing(on_time)
+
     // A slower leg isn't tried just to lighten the lander.
-    cheapest = cheapest_timing(briefing, now, on_time) else continue
+    cheapest = first_unbeaten(briefing, now, legs) else continue
     has_forecast = fuel_at_touchdown_kg(briefing, now.estimate, now.gauge_kg, cheapest) is not none
-    var delay_s = 0
-    while delay_s <= 3600 {
-      leg = Leg { ..on_time, ticks_left: on_time.ticks_left + 4 * delay_s }
-      delay_s += max(delay_s / 10, 1)
+    for leg in legs {
       if not has_forecast and leg.ticks_left > cheapest.ticks_left { break }
-      if fuel_at_gate_kg(briefing, now, leg) is none { continue }
+      if fuel_at_gate_kg(briefing, now, leg, briefing.gate(leg)) is none { continue }
       forecast_kg = fuel_at_touchdown_kg(briefing, now.estimate, now.gauge_kg, leg) else continue
       if forecast_kg < briefing.lander.reserve_kg {
         found_kg.push(forecast_kg)
@@ -253,7 +274,7 @@ test "a route that the forecast can afford is too costly if its rehearsal uses t
   plan.lander.reserve_kg = mission.Amount(route.fuel_left_kg)
   expect assess(Briefing(plan), now, [bela]) == :accepted(route)
   plan.lander.reserve_kg = mission.Amount(route.fuel_left_kg + 1e-9)
-  expect assess(Briefing(plan), now, [bela]) == :too_costly(route, false)
+  expect assess(Briefing(plan), now, [bela]) == :too_costly(route, :fuel_alone)
   expect fuel_at_touchdown_kg(Briefing(plan), now.estimate, now.gauge_kg, route.leg) is some(kg)
     and kg > plan.lander.reserve_kg
 }

@@ -57,10 +57,9 @@ pub fn path_cost(lander: Lander, path: Path, fuel_kg: F64) -> Cost {
   Cost { fuel_left_kg: left_kg, is_within_throttle }
 }
 
-// The fuel that's left after flying `leg` from this state. Returns none if its path would pass
-// below the floor, or leave the throttle range or its tilt limit.
-pub fn fuel_after_leg_kg(briefing: Briefing, start: State, fuel_kg: F64, leg: Leg) -> F64? {
-  path = Path(start, briefing.gate(leg), leg.seconds_left())
+// The fuel that's left after flying a leg by this path. Returns none if it would pass below the
+// floor, or leave the throttle range or the leg's tilt limit.
+pub fn fuel_after_leg_kg(briefing: Briefing, leg: Leg, path: Path, fuel_kg: F64) -> F64? {
   if not (path.lowest_altitude_m() >= briefing.diversion_floor_m) { return none }
 
   // Most paths that are too quick fail at once, so this saves following them.
@@ -164,8 +163,9 @@ pub fn fuel_at_touchdown_kg(briefing: Briefing, estimate: State, fuel_kg: F64, l
     invariant path_cost.calls.size == phase - leg.phase
 
     next = if phase == leg.phase { leg } else { briefing.leg(leg.site, phase) }
-    left_kg = try fuel_after_leg_kg(briefing, state, left_kg, next)
-    state = briefing.gate(next)
+    gate = briefing.gate(next)
+    left_kg = try fuel_after_leg_kg(briefing, next, Path(state, gate, next.seconds_left()), left_kg)
+    state = gate
   }
 
   top = Descent { altitude_m: state.altitude_m(), sink_m_s: state.sink_m_s(), fuel_kg: left_kg }

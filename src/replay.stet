@@ -16,8 +16,9 @@ fn describe(plan: Mission, happening: Happening) -> Text {
   match happening {
     :saw_hazard(site) => "hazard seen at {plan.sites[site].name}"
     :asked_to_divert(:accepted(route)) => "diverting to {describe_route(plan, route)}"
-    :asked_to_divert(:too_costly(route, false)) => "can't afford {describe_route(plan, route)}"
-    :asked_to_divert(:too_costly(route, true)) =>
+    :asked_to_divert(:too_costly(route, :fuel_alone)) =>
+      "can't afford {describe_route(plan, route)}"
+    :asked_to_divert(:too_costly(route, :failed_rehearsals)) =>
       "can't afford {describe_route(plan, route)}; affordable routes failed their rehearsals"
     :asked_to_divert(:no_path) => "no path to another site"
   }
