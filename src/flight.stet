@@ -6,29 +6,18 @@ import ./mission { Mission }
 import ./moon { State, Vector }
 import ./pilot { Entry, Pilot }
 import ./signals { Command, Readings }
+import ./snapshot { Snapshot, contact }
 import ./terrain
 import ./world { World }
 
 // How things really stand at one instant.
-pub data Truth { seconds: F64, state: State, fuel_kg: F64 }
-
-fn truth_of(world: World, ticks: Int) -> Truth {
-  Truth { seconds: F64(ticks) * moon.tick_s, state: world.state, fuel_kg: world.engine.fuel_kg }
-}
-
-// The instant within a tick at which the lander reached the ground.
-fn contact(above: Truth, below: Truth) -> Truth {
-  share = above.state.altitude_m() / (above.state.altitude_m() - below.state.altitude_m())
-  Truth {
-    seconds: above.seconds + share * moon.tick_s,
-    state: above.state.mix(below.state, share),
-    fuel_kg: above.fuel_kg + share * (below.fuel_kg - above.fuel_kg),
-  }
+fn truth_of(world: World, ticks: Int) -> Snapshot {
+  Snapshot(ticks, world.state, world.engine.fuel_kg)
 }
 
 // The flight at one whole second.
 pub data Sample {
-  truth: Truth,
+  truth: Snapshot,
   on_board: Situation,
   thrust_n: F64?,  // none once the tank is empty
   direction: Vector,
@@ -38,7 +27,7 @@ pub data Sample {
 pub type Finish = touched_down | given_up | started_underground
 
 pub data Ending {
-  truth: Truth,
+  truth: Snapshot,
   finish: Finish,
   site: Int,      // the last one that the lander was aiming for
   hazard: Text?,  // the name of the hazard that it ended on or over
@@ -128,7 +117,7 @@ pub fn fly_briefed(plan: Mission, briefing: Briefing, seed: Int, trial: Int) -> 
       and pilot.helm.leg == alone.helm.leg
       and identical(pilot.log, alone.log)
 
-    if is_on_ground or now.state.position.y.abs() > moon.corridor_m { break }
+    if is_on_ground or now.state.has_left_corridor() { break }
     on_board = pilot.situation()  // before this tick's turn
     command = pilot.steer()
     thrust_n = world.advance(command)

@@ -32,6 +32,7 @@ pub data State { position: Vector, velocity: Vector }
 pub fn State.altitude_m(self) -> F64 { @position.z }
 pub fn State.sink_m_s(self) -> F64 { -@velocity.z }
 pub fn State.ground_speed_m_s(self) -> F64 { @velocity.xy().length() }
+pub fn State.has_left_corridor(self) -> Bool { @position.y.abs() > corridor_m }
 
 // Returns the state that's this share of the way to `other`.
 pub fn State.mix(self, other: State, share: F64) -> State {

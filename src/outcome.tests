@@ -1,7 +1,8 @@
 import vectors { vec3 }
-import ./flight { Truth }
+import ./flight
 import ./moon { State }
 import ./samples
+import ./snapshot { Snapshot }
 
 // Judges a touchdown that's this far downrange of Bela, whose radius is 25 m.
 fn at_bela(
@@ -14,7 +15,7 @@ fn at_bela(
   limit_deg: mission.Tilt? = none,
 ) -> Verdict {
   state = State { position: vec3(120.0 + miss_m, 90.0, 0.0), velocity: vec3(0.0, drift, -sink) }
-  truth = Truth { seconds: 1000.0, state, fuel_kg }
+  truth = Snapshot { seconds: 1000.0, state, fuel_kg }
   var plan = samples.example()
   plan.lander.max_touchdown_tilt_deg = limit_deg
   judge(plan, Ending { truth, finish: :touched_down, site: 1, hazard, tilt_deg })
@@ -61,7 +62,7 @@ test "a lander that's held at its phase's tilt limit passes an equal limit at to
 
 test "a flight that was given up has no touchdown" {
   still = State { position: vec3(0.0, 0.0, 5.0), velocity: vec3(0.0, 0.0, 0.0) }
-  truth = Truth { seconds: 9000.0, state: still, fuel_kg: 30.0 }
+  truth = Snapshot { seconds: 9000.0, state: still, fuel_kg: 30.0 }
   ending = Ending { truth, finish: :given_up, site: 0, hazard: "crater", tilt_deg: 0.0 }
   expect judge(samples.example(), ending)
     == Verdict { outcome: :never_landed, site: 0, touchdown: none, margin_kg: 5.0 }

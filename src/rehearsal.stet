@@ -5,37 +5,32 @@ import ./attitude
 import ./briefing { Briefing, Leg, Situation }
 import ./engine
 import ./helm { Helm }
-import ./moon { State }
+import ./moon
+import ./snapshot { Snapshot, contact }
 
-data Arrival { state: State, fuel_kg: F64, tilt_deg: F64 }
+data Arrival { state: moon.State, fuel_kg: F64, tilt_deg: F64 }
 
 // Returns none if the lander would pass below the floor before its final descent, or be given up.
-fn fly_ahead(briefing: Briefing, now: Situation, leg: Leg) -> Arrival? {
+fn fly_ahead(briefing: Briefing, start: Situation, leg: Leg) -> Arrival? {
   lander = briefing.lander
-  var helm = Helm(leg, now.direction), state = now.estimate, fuel_kg = now.gauge_kg
-  for _ in now.ticks..briefing.tick_limit() {
-    if not (state.position.y.abs() <= moon.corridor_m) { return none }
-    command = helm.steer(briefing, state, fuel_kg)
+  var helm = Helm(leg, start.direction), now = Snapshot(start.ticks, start.estimate, start.gauge_kg)
+  for tick in start.ticks..briefing.tick_limit() {
+    if now.state.has_left_corridor() { return none }
+    command = helm.steer(briefing, now.state, now.fuel_kg)
     (left_kg, gain_m_s) =
-      engine.after_tick(command.thrust_n, lander.dry_kg, fuel_kg, lander.exhaust_m_s())
+      engine.after_tick(command.thrust_n, lander.dry_kg, now.fuel_kg, lander.exhaust_m_s())
 
     // This rounds just as the world does, since a slow turn can magnify the least difference.
-    next = state.after_tick(command.direction.normalize_or_zero() * (gain_m_s / moon.tick_s))
-    if not (briefing.is_final(helm.leg) or next.altitude_m() >= briefing.diversion_floor_m) {
-      return none
+    push = command.direction.normalize_or_zero() * (gain_m_s / moon.tick_s)
+    next = Snapshot(tick + 1, now.state.after_tick(push), left_kg)
+    altitude_m = next.state.altitude_m()
+    if not (briefing.is_final(helm.leg) or altitude_m >= briefing.diversion_floor_m) { return none }
+    if altitude_m <= 0.0 {
+      Snapshot { state, fuel_kg, .. } = contact(now, next)
+      return Arrival { state, fuel_kg, tilt_deg: attitude.tilt_deg(command.direction) }
     }
 
-    if next.altitude_m() <= 0.0 {
-      share = state.altitude_m() / (state.altitude_m() - next.altitude_m())
-      return Arrival {
-        state: state.mix(next, share),
-        fuel_kg: fuel_kg + share * (left_kg - fuel_kg),
-        tilt_deg: attitude.tilt_deg(command.direction),
-      }
-    }
-
-    state = next
-    fuel_kg = left_kg
+    now = next
     helm.count_tick(briefing)
   }
 
