@@ -10,17 +10,20 @@ pub fn limit_thrust(throttle: Throttle, wanted_n: F64) -> F64 {
   wanted_n.max_ignoring_nan(throttle.min_n).min_ignoring_nan(throttle.max_n)
 }
 
-// Returns the fuel that's left after a tick at this thrust, and the speed that's gained.
-pub fn after_tick(thrust_n: F64, dry_kg: F64, fuel_kg: F64, exhaust_m_s: F64) -> (F64, F64) {
-  burned_kg = (thrust_n * moon.tick_s / exhaust_m_s).min_ignoring_nan(fuel_kg)
-  left_kg = fuel_kg - burned_kg
+// What an engine does in one tick. If the tank runs dry, it burns for only part of that tick.
+pub data Burn { thrust_n: F64, fuel_left_kg: F64, speed_gained_m_s: F64 }
+
+// What the rocket equation needs to know of a lander, whether it's true or only believed on board.
+pub data Rocket { dry_kg: F64, fuel_kg: F64, exhaust_m_s: F64 }
+
+pub fn Rocket.burn_at(self, thrust_n: F64) -> Burn {
+  burned_kg = (thrust_n * moon.tick_s / @exhaust_m_s).min_ignoring_nan(@fuel_kg)
+  fuel_left_kg = @fuel_kg - burned_kg
 
   // The ratio of the two masses is so near to 1 that rounding it would change the thrust.
-  (left_kg, exhaust_m_s * (burned_kg / (dry_kg + left_kg)).log1p())
+  speed_gained_m_s = @exhaust_m_s * (burned_kg / (@dry_kg + fuel_left_kg)).log1p()
+  Burn { thrust_n, fuel_left_kg, speed_gained_m_s }
 }
-
-// What the engine did in one tick. If the tank ran dry, it burned for only part of that tick.
-pub data Burn { thrust_n: F64, speed_gained_m_s: F64 }
 
 pub type Engine {
   pub readonly throttle: Throttle,
@@ -71,8 +74,8 @@ pub fn Engine.burn(edit self, wanted_n: F64) -> Burn? {
   }
 
   if @fuel_kg == 0.0 { return none }
-  thrust_n = limit_thrust(@throttle, wanted_n)
-  (left_kg, speed_gained_m_s) = after_tick(thrust_n, @dry_kg, @fuel_kg, @exhaust_m_s)
-  @fuel_kg = left_kg
-  Burn { thrust_n, speed_gained_m_s }
+  rocket = Rocket { dry_kg: @dry_kg, fuel_kg: @fuel_kg, exhaust_m_s: @exhaust_m_s }
+  burn = rocket.burn_at(limit_thrust(@throttle, wanted_n))
+  @fuel_kg = burn.fuel_left_kg
+  burn
 }

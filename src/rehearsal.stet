@@ -3,7 +3,7 @@
 // A forecast takes the lander to follow its paths exactly, which one with limits can't.
 import ./attitude
 import ./briefing { Briefing, Leg, Situation }
-import ./engine
+import ./engine { Rocket }
 import ./helm { Helm }
 import ./moon
 import ./snapshot { Snapshot, contact }
@@ -12,17 +12,16 @@ data Arrival { state: moon.State, fuel_kg: F64, tilt_deg: F64 }
 
 // Returns none if the lander would pass below the floor before its final descent, or be given up.
 fn fly_ahead(briefing: Briefing, start: Situation, leg: Leg) -> Arrival? {
-  lander = briefing.lander
+  (dry_kg, exhaust_m_s) = (briefing.lander.dry_kg, briefing.lander.exhaust_m_s())
   var helm = Helm(leg, start.direction), now = Snapshot(start.ticks, start.estimate, start.gauge_kg)
   for tick in start.ticks..briefing.tick_limit() {
     if now.state.has_left_corridor() { return none }
     command = helm.steer(briefing, now.state, now.fuel_kg)
-    (left_kg, gain_m_s) =
-      engine.after_tick(command.thrust_n, lander.dry_kg, now.fuel_kg, lander.exhaust_m_s())
+    burn = Rocket { dry_kg, fuel_kg: now.fuel_kg, exhaust_m_s }.burn_at(command.thrust_n)
 
     // This rounds just as the world does, since a slow turn can magnify the least difference.
-    push = command.direction.normalize_or_zero() * (gain_m_s / moon.tick_s)
-    next = Snapshot(tick + 1, now.state.after_tick(push), left_kg)
+    push = command.direction.normalize_or_zero() * (burn.speed_gained_m_s / moon.tick_s)
+    next = Snapshot(tick + 1, now.state.after_tick(push), burn.fuel_left_kg)
     altitude_m = next.state.altitude_m()
     if not (briefing.is_final(helm.leg) or altitude_m >= briefing.diversion_floor_m) { return none }
     if altitude_m <= 0.0 {
