@@ -1,5 +1,5 @@
 // What the software on board is told before the flight, and where it is in that plan.
-import ./mission { Errors, Lander, Mission, Phases, Positive, Tilt }
+import ./mission { Errors, Lander, Mission, Phases, Positive, Tilt, is_final_descent }
 import ./moon { State, Vector }
 
 // A site, without its hazards.
@@ -67,11 +67,16 @@ pub data Leg {
 // What's known on board at one moment, between two ticks.
 pub data Situation { ticks: Int, estimate: State, direction: Vector, gauge_kg: F64, leg: Leg }
 
-pub fn Briefing.is_final(self, leg: Leg) -> Bool { leg.phase == @phases.size }
+pub fn Briefing.is_final(self, leg: Leg) -> Bool { is_final_descent(@phases, leg.phase) }
+
+// The latest of the listed phases to have begun. In the final descent, that's the last of them.
+pub fn Briefing.listed_phase(self, leg: Leg) -> Int {
+  if @is_final(leg) { leg.phase - 1 } else { leg.phase }
+}
 
 // The whole of a phase, as planned.
 pub fn Briefing.leg(self, site: Int, phase: Int) -> Leg {
-  seconds = if phase == @phases.size { 0 } else { @phases[phase].seconds }
+  seconds = if is_final_descent(@phases, phase) { 0 } else { @phases[phase].seconds }
   Leg { site, phase, ticks_left: seconds * moon.ticks_per_second }
 }
 
@@ -83,6 +88,4 @@ pub fn Briefing.gate(self, leg: Leg) -> State {
 }
 
 // The final descent has the last phase's limit.
-pub fn Briefing.max_tilt_deg(self, leg: Leg) -> Tilt? {
-  @phases[if @is_final(leg) { leg.phase - 1 } else { leg.phase }].max_tilt_deg
-}
+pub fn Briefing.max_tilt_deg(self, leg: Leg) -> Tilt? { @phases[@listed_phase(leg)].max_tilt_deg }

@@ -163,11 +163,11 @@ fn try_timings(briefing: Briefing, now: Situation, on_time: Leg) -> List<Candida
 // time when it was due without the current leg's delay, or now if that has passed. From the final
 // descent, the lander has to go back up to the last gate.
 fn legs_on_time(briefing: Briefing, current: Leg, site: Int) -> List<Leg> {
-  last = briefing.phases.size - 1
+  phase = briefing.listed_phase(current)
   ticks_left = max(current.ticks_left - current.delay_ticks, 0)
-  var legs: List<Leg> = [Leg { site, phase: min(current.phase, last), ticks_left }]
-  if current.phase < last {
-    next = briefing.leg(site, current.phase + 1)
+  var legs: List<Leg> = [Leg { site, phase, ticks_left }]
+  next = briefing.leg(site, phase + 1)
+  if not briefing.is_final(next) {
     legs.push(Leg { ..next, ticks_left: ticks_left + next.ticks_left })
   }
 

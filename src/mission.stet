@@ -63,6 +63,9 @@ fn ends_over_site(phases: [Phase]) -> Bool {
   phases.last() is some(last) and last.to.short_of_site_m == 0.0 and last.to.forward_m_s == 0.0
 }
 
+// The final descent is numbered as if it were one more phase.
+pub fn is_final_descent(phases: [Phase], phase: Int) -> Bool { phase == phases.size }
+
 pub type Chance = F64 where 0.0 <= it <= 1.0, "must be from 0 to 1"
 
 // A circle of bad ground, which is placed from the center of its site.

@@ -3,13 +3,13 @@ import ./attitude
 import ./diversion { Route }
 import ./flight { Flight, Sample }
 import ./layout { columns, fixed }
-import ./mission { Mission, Seconds }
+import ./mission { Mission, Seconds, is_final_descent }
 import ./moon { State }
 import ./outcome
 import ./pilot { Happening }
 
 pub fn phase_name(plan: Mission, phase: Int) -> Text {
-  if phase == plan.phases.size { "final descent" } else { plan.phases[phase].name }
+  if is_final_descent(plan.phases, phase) { "final descent" } else { plan.phases[phase].name }
 }
 
 fn describe(plan: Mission, happening: Happening) -> Text {
