@@ -52,12 +52,18 @@ fn high_end(values: [F64], places: Int) -> Text {
   fixed(spread.percentile(values.sorted_by(value => value), 95), places)
 }
 
+// A lost trial has no figure.
+fn extra_fuel_kg(ideal: Verdict, verdict: Verdict) -> F64? {
+  if verdict.outcome.is_lost { return none }
+  ideal.ranked_margin_kg() - verdict.ranked_margin_kg()
+}
+
 // The mean, 95% and worst extra fuel. A lost trial ranks worst, and is left out of the mean.
 fn extra_fuel_cells(ideal: Verdict, verdicts: [Verdict]) -> (Text, Text, Text) {
   if ideal.outcome.is_lost { return ("-", "-", "-") }
-  extra_kg = verdicts.map(verdict => ideal.ranked_margin_kg() - verdict.ranked_margin_kg())
-  landed_kg = extra_kg.filter(kg => kg.is_finite())
-  ranked_kg = extra_kg.sorted_by(kg => kg)
+  landed_kg = verdicts.filter_map(verdict => extra_fuel_kg(ideal, verdict))
+  var ranked_kg = landed_kg.sorted_by(kg => kg)
+  ranked_kg.grow_to(verdicts.size, F64.infinity())
   (
     if landed_kg.is_empty() { "-" } else { fixed(spread.mean(landed_kg), 2) },
     fuel_cell(spread.percentile(ranked_kg, 95)),
