@@ -134,7 +134,6 @@ test "a diversion that would only just graze the ground is refused" {
 }
 
 test "a path is beyond a tilt limit if either of its ends is, or if it has to push downward" {
-  lander = samples.example().lander
   still = State { position: vec3(0.0, 0.0, 100.0), velocity: vec3(0.0, 0.0, 0.0) }
 
   // Climbing, it leans 28 degrees at first and 50 at last. Sinking, it's the other way round.
