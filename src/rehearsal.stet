@@ -5,10 +5,10 @@ import ./attitude
 import ./briefing { Briefing, Leg, Situation }
 import ./engine { Rocket }
 import ./helm { Helm }
-import ./moon
+import ./moon { State }
 import ./snapshot { Snapshot, contact }
 
-data Arrival { state: moon.State, fuel_kg: F64, tilt_deg: F64 }
+data Arrival { state: State, fuel_kg: F64, tilt_deg: F64 }
 
 // Returns none if the lander would pass below the floor before its final descent, or be given up.
 fn fly_ahead(briefing: Briefing, start: Situation, leg: Leg) -> Arrival? {
