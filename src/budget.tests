@@ -1,5 +1,6 @@
 import json
 import ./report
+import ./recorded
 import ./samples { cells }
 
 fn labels(text: Str) -> List<Text> { text.lines()[5..].map(line => line.trim().cut_text("  ").0) }
@@ -11,9 +12,7 @@ test "the rows are the errors that the mission has" {
 }
 
 // Its crater is seen late, and its fuel only just covers the escape.
-fn near_thing() -> Mission {
-  mission.parse(samples.golden("doubtful-gauge.json")).without_errors()
-}
+fn near_thing() -> Mission { recorded.plan("doubtful-gauge").without_errors() }
 
 // This finds the errors in the mission file's own format, so that it covers any that's added.
 test "every error that a mission can have is in a row of its own" {
@@ -106,32 +105,14 @@ test "trials that never land stay in a row" {
 }
 
 test "a crash ranks worst on extra fuel, and is left out of the mean" {
-  expect budget(samples.uneven_engine(), 14, 3) == """
-    An uneven engine: 3 trials of seed 14 for each row
-    Extra fuel is beyond the flight with no errors, which landed safely (margin 17.21 kg).
-
-                      mean       95%     worst      95%        95%    trials
-                  extra kg  extra kg  extra kg  miss, m  sink, m/s  not safe
-      thrust          0.11    failed    failed   7975.3      59.29         1
-      all errors      0.11    failed    failed   7975.3      59.29         1
-
-    """
+  expect budget(samples.uneven_engine(), 14, 3) == recorded.output("uneven-engine-budget")
 }
 
 test "there's no extra fuel to measure if the flight with no errors is lost" {
   var plan = Mission { ..samples.uneven_engine(), name: "A weak engine" }
   plan.lander.throttle.max_n = 2900.0
   plan.errors.thrust_percent = 1.0
-  expect budget(plan, 1, 3) == """
-    A weak engine: 3 trials of seed 1 for each row
-    Extra fuel is beyond the flight with no errors, which crashed under power.
-
-                      mean       95%     worst      95%        95%    trials
-                  extra kg  extra kg  extra kg  miss, m  sink, m/s  not safe
-      thrust             -         -         -  19111.0     107.93         3
-      all errors         -         -         -  19111.0     107.93         3
-
-    """
+  expect budget(plan, 1, 3) == recorded.output("weak-engine-budget")
 }
 
 // Returns none if the trial was lost.

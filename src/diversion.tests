@@ -3,6 +3,7 @@ import vectors { vec3 }
 import ./flight
 import ./mission { Mission }
 import ./replay
+import ./recorded
 import ./samples
 
 const bela = 1
@@ -85,57 +86,21 @@ test "a distant site may be reached up to an hour late, and no later" {
 }
 
 test "a lander that would be too light to fly its later phases never leaves" {
-  expect replay.replay(samples.too_light(), 1, 1, 7200) == """
-    Trial 1 of seed 1, aiming for A: landed safely
-       time  altitude  to site  speed  sink   fuel  thrust  tilt  nav error
-          s         m        m    m/s   m/s     kg       N   deg          m
-          0     800.0      0.0   0.00  0.00  400.0    1947     0        0.0  first hover
-          1     800.0      0.0   0.00  0.00  399.4    1946     0        0.0  hazard seen at A; no path to another site
-         12     800.0      0.0   0.00  0.00  392.3    1769     0        0.0  vertical descent
-        192      50.0      0.0   0.00  0.00  283.1    1759     0        0.0  second hover
-        214      50.0      0.0   0.00  0.00  270.4    1693     0        0.0  slow descent
-        269      10.0      0.0   0.00  1.00  239.8    1690     0        0.0  final descent
-      279.2       0.0      0.0   0.00  0.94  234.1                           touchdown
-
-    """
+  expect replay.replay(samples.too_light(), 1, 1, 7200) == recorded.output("too-light")
 }
 
 test "a lander whose last phase is too steep leaves once it can fly straight to the last gate" {
   var plan = samples.far_refuge(1450.0)
   plan.phases[2].seconds = 10
   plan.phases[3].seconds = 30
-  expect replay.replay(plan, 1, 1, 7200) == """
-    Trial 1 of seed 1, aiming for B: landed safely
-       time  altitude  to site  speed  sink   fuel  thrust  tilt  nav error
-          s         m        m    m/s   m/s     kg       N   deg          m
-          0     800.0      0.0   0.00  0.00  400.0    1947     0        0.0  first hover
-          1     800.0      0.0   0.00  0.00  399.4    1946     0        0.0  hazard seen at A; no path to another site
-         12     800.0      0.0   0.00  0.00  392.3    1471     0        0.0  vertical descent
-        112     150.0   8000.0   0.00  0.00  330.3    3205    56        0.0  diverting to B (predicted margin 194.89 kg); slow descent
-        255      10.0      0.0   0.00  1.00  225.3    1665     0        0.0  final descent
-      265.0       0.0      0.0   0.00  1.00  219.8                           touchdown
-
-    """
+  expect replay.replay(plan, 1, 1, 7200) == recorded.output("steep-last-phase")
 }
 
 test "a later phase that's only a little beyond the throttle range delays a diversion too" {
   var plan = samples.with_crater(samples.perfect(), 0, 200.0, radius_m: 12.0)
   plan.lander.throttle.min_n = 1250.0
   plan.sites.truncate(2)
-  expect replay.replay(plan, 1, 1, 7200) == """
-    Trial 1 of seed 1, aiming for Bela: landed safely
-        time  altitude   to site    speed   sink   fuel  thrust  tilt  nav error
-           s         m         m      m/s    m/s     kg       N   deg          m
-           0   30000.0  745000.0  1680.00   0.00  965.0    2706    95        0.0  rough braking
-         680    7400.0   31000.0   358.00  61.00  299.5    3007    53        0.0  fine braking
-         860     800.0       0.0     0.00   0.00  134.7    1492     0        0.0  first hover
-         872     800.0       0.0     0.00   0.00  128.8    1250     0        0.0  vertical descent
-         957     195.0       0.0     0.00   5.62   89.9    1685     0        0.0  hazard seen at Asha; no path to another site
-         972     150.0     150.0     0.00   0.00   81.3    1313     6        0.0  diverting to Bela (predicted margin 17.16 kg); slow descent
-        1049      10.0       0.0     0.00   1.00   46.6    1350     0        0.0  final descent
-      1059.0       0.0       0.0     0.00   1.00   42.2                           touchdown
-
-    """
+  expect replay.replay(plan, 1, 1, 7200) == recorded.output("just-beyond-the-throttle")
 }
 
 test "a route with a later phase beyond the engine is no path, whatever fuel it would leave" {
@@ -292,7 +257,7 @@ test "in the second example, the search finds as much fuel as trying every delay
 // A lander that sees its crater late, with little fuel to spare for either of two other sites. It
 // may prefer one, turn slowly, or come down too hard wherever it goes.
 fn hard_pressed(seed: Int) -> Mission {
-  var rng = random.new(seed), plan = mission.parse(samples.golden("too-hard-a-landing.json"))
+  var rng = random.new(seed), plan = recorded.plan("too-hard-a-landing")
   plan.lander.fuel_kg = mission.Positive(F64(55 + rng.below(25)))
   plan.lander.max_turn_deg_s = if rng.below(4) == 0 {
     none

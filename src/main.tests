@@ -1,5 +1,6 @@
 // These tests run the real main on a simulated machine.
 import server/scenarios { CommandResult, run_command, start_command, write_file }
+import ./recorded
 import ./samples
 
 fn with_tool(scene: fn()) {
@@ -13,8 +14,8 @@ fn refusal(message: Str) -> CommandResult {
 // Runs a command on golden/NAME.json, and expects golden/NAME.txt.
 fn expect_golden(name: Str, arguments: Str) {
   with_tool(() => {
-    write_file("m.json", samples.golden("{name}.json"))
-    expect run_command(arguments) == CommandResult { stdout: samples.golden("{name}.txt") }
+    write_file("m.json", recorded.source(name))
+    expect run_command(arguments) == CommandResult { stdout: recorded.output(name) }
   })
 }
 
@@ -52,7 +53,7 @@ test "a mission that's missing or wrong is refused" with scenarios {
 
 test "a misspelled name is a wrong mission" with scenarios {
   with_tool(() => {
-    write_file("m.json", samples.golden("short-of-fuel.json").replace(`"sink_m_s"`, `"sink_ms"`))
+    write_file("m.json", recorded.source("short-of-fuel").replace(`"sink_m_s"`, `"sink_ms"`))
     expect run_command("budget m.json") == refusal(
       `m.json: "phases[0].to": line 14: sink_ms isn't allowed here. Did you mean sink_m_s?`
     )
@@ -63,7 +64,7 @@ test "a tilt limit of 90 degrees is a wrong mission" with scenarios {
   with_tool(() => {
     write_file(
       "m.json",
-      samples.golden("held-upright.json").replace(`"max_tilt_deg": 25`, `"max_tilt_deg": 90`),
+      recorded.source("held-upright").replace(`"max_tilt_deg": 25`, `"max_tilt_deg": 90`),
     )
     expect run_command("run m.json")
       == refusal(`m.json: "phases[0].max_tilt_deg": must be from 1 to 89`)
@@ -74,10 +75,7 @@ test "preferring an unlisted site, or the primary one, is a wrong mission" with 
   (name, arguments) = each((`"charu"`, "run m.json"), (`"Asha"`, "replay m.json 1"))
   with_tool(() => {
     field = `"preferred_site": `
-    write_file(
-      "m.json",
-      samples.golden("trusted-backup.json").replace(field + `"Charu"`, field + name),
-    )
+    write_file("m.json", recorded.source("trusted-backup").replace(field + `"Charu"`, field + name))
     expect run_command(arguments) == refusal(
       "m.json: preferred_site must be the name of a listed site other than the primary one"
     )

@@ -1,6 +1,7 @@
 import vectors { vec3 }
 import ./flight
 import ./moon { State }
+import ./recorded
 import ./samples
 import ./snapshot { Snapshot }
 
@@ -49,7 +50,7 @@ test "a soft touchdown tips over if it leans beyond the limit, wherever it is" {
 }
 
 test "a lander that's held at its phase's tilt limit passes an equal limit at touchdown" {
-  var plan = mission.parse(samples.golden("held-upright.json"))
+  var plan = recorded.plan("held-upright")
   plan.lander.max_ground_speed_m_s = 100.0
   for tenths in 10..=50 {
     limit_deg = mission.Tilt(F64(tenths) / 10.0)

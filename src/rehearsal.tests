@@ -1,10 +1,10 @@
 import ./flight
 import ./mission { Amount, Mission, Positive, Tilt }
-import ./samples
+import ./recorded
 
 // It's still leaning and drifting when it touches down.
 fn unsettled() -> Mission {
-  var plan = mission.parse(samples.golden("narrow-legs.json")).ideal()
+  var plan = recorded.plan("narrow-legs").ideal()
   plan.lander.max_ground_speed_m_s = 5.0
   plan.lander.max_touchdown_tilt_deg = 45.0
   plan
@@ -17,7 +17,7 @@ fn rehearse(plan: Mission, second: Int = 1) -> F64? {
 }
 
 test "a rehearsal ends exactly as the flight does, even from the middle of a turn" {
-  plan = mission.parse(samples.golden("slow-turn.json"))
+  plan = recorded.plan("slow-turn")
   flown = flight.fly(plan, 1, 1)
   (now, end) = (flown.samples[each(0, 10, 20, 22)].on_board, flown.ending)
   expect fly_ahead(Briefing(plan), now, now.leg)
@@ -42,7 +42,7 @@ test "a rehearsal may use all of the site and the sink limit, and half of the ot
 }
 
 test "a rehearsal is held to the floor in a later phase, but not in the final descent" {
-  var plan = mission.parse(samples.golden("slow-turn.json"))
+  var plan = recorded.plan("slow-turn")
   plan.phases[1].to.sink_m_s = -2.0  // It dips below this gate, to reach it climbing.
   lowest_m = flight.fly(plan, 1, 1).samples[..50].map(it => it.truth.state.altitude_m()).min()
     else panic("it flew")
@@ -53,7 +53,7 @@ test "a rehearsal is held to the floor in a later phase, but not in the final de
 }
 
 test "a rehearsal is given up when the flight would be" {
-  var plan = mission.parse(samples.golden("slow-turn.json"))
+  var plan = recorded.plan("slow-turn")
   plan.lander.specific_impulse_s = 10_000.0
   plan.lander.fuel_kg = 300.0
   plan.phases[1].to.sink_m_s = 0.0

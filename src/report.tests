@@ -1,6 +1,7 @@
 import ./flight { Flight }
 import ./mission
 import ./outcome
+import ./recorded
 import ./samples { cells, risky }
 
 test "the report's totals and extremes are those of the trials flown one at a time" {
@@ -113,20 +114,7 @@ test "trials that start below the ground are counted, but not among the touchdow
 }
 
 test "a crash with fuel in its tank has the worst margin, and no figure for its last phase" {
-  fuel_table = """
-    Fuel, in kg, of 965 with a reserve of 25
-                                    best  median     95%     99%   worst  no errors
-      burned in rough braking     663.61  665.53  665.54  665.54  665.54     665.53
-      burned in fine braking      164.80  164.80  164.81  164.81  164.81     164.81
-      burned in first hover         5.86    5.86    5.87    5.87    5.87       5.87
-      burned in vertical descent   47.51   47.51   47.52   47.52   47.52      47.51
-      burned in second hover       10.12   10.12   10.12   10.12   10.12      10.12
-      burned in slow descent       24.52   24.52   24.52   24.52   24.52      24.52
-      burned in final descent       4.40    4.40    4.69    4.69    4.69       4.43
-      margin over the reserve      17.24   16.96  failed  failed  failed      17.21
-
-
-    """
+  fuel_table = recorded.output("uneven-engine-fuel-table")
   expect run(samples.uneven_engine(), 14, 3).contains(fuel_table)
 }
 
@@ -139,14 +127,7 @@ test "a lander that runs dry has no figure for that phase, or for the one that i
     mission.Phase { name: "long hover", seconds: 74, to: plan.start },
     plan.phases[5],
   ]
-  fuel_table = """
-    Fuel, in kg, of 40 with a reserve of 25
-                                 best  median     95%     99%   worst  no errors
-      burned in first hover      9.64    9.64    9.64    9.64    9.64       9.64
-      margin over the reserve  failed  failed  failed  failed  failed     failed
-
-
-    """
+  fuel_table = recorded.output("runs-dry-fuel-table")
   expect run(plan, 1, 1).contains(fuel_table)
 }
 
@@ -202,10 +183,8 @@ test "for any mission, the fuel table gives a lost trial no credit for what it d
     == rows.map(row => row.join(" "))
 }
 
-const example_report: Str = embed "golden/example-20-trials.txt"
-
 test "the example's whole report is as it was recorded" {
-  expect run(samples.example(), 1, 20) == example_report
+  expect run(samples.example(), 1, 20) == recorded.output("example-20-trials")
 }
 
 test "a velocimeter that's out of range all the way down gives the same report, whatever its bias" {

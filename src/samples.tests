@@ -16,16 +16,6 @@ pub fn limited() -> Mission {
   mission.parse(limited_json) catch e { panic("{e}") }
 }
 
-const golden_files = embed "golden/"
-
-pub fn golden(name: Str) -> Text {
-  for (file, contents) in golden_files {
-    if file == name { return contents.utf8() else panic("it isn't text") }
-  }
-
-  panic("there's no such file")
-}
-
 // The example, with no errors or hazards.
 pub fn perfect() -> Mission { example().ideal() }
 

@@ -1,3 +1,4 @@
+import ./recorded
 import ./samples { cells }
 
 fn trial_with(chance: LastChance?) -> Trial {
@@ -36,7 +37,7 @@ test "a later phase beyond the throttle range leaves no path, and no last chance
 }
 
 test "a later phase below the floor leaves no path, with or without limits, at any price" {
-  var plan = mission.parse(samples.golden("under-the-floor.json")).ideal()
+  var plan = recorded.plan("under-the-floor").ideal()
   plan.lander.max_turn_deg_s = each(none, 720.0)
   plan.lander.reserve_kg = each(25.0, 110.0)
   margins = ideal_margins(plan)
@@ -45,7 +46,7 @@ test "a later phase below the floor leaves no path, with or without limits, at a
 }
 
 test "a last chance isn't a second whose only routes pass below the floor" {
-  var plan = mission.parse(samples.golden("under-the-floor.json")).ideal()
+  var plan = recorded.plan("under-the-floor").ideal()
   var hovering = flight.fly(plan, 1, 1)
   hovering.samples.truncate(12)
   expect window.last_chance(Briefing(plan), hovering, 1) is none
