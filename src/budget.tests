@@ -1,6 +1,7 @@
 import json
 import ./report
 import ./recorded
+import ./generated
 import ./samples { cells }
 
 fn labels(text: Str) -> List<Text> { text.lines()[5..].map(line => line.trim().cut_text("  ").0) }
@@ -126,7 +127,7 @@ fn landed_with_kg(plan: Mission, number: Int) -> F64? {
 }
 
 test "for any mission, extra fuel is measured only between flights that landed" (seed: u16) {
-  plan = samples.invented_with_errors(seed)
+  plan = generated.invented_with_errors(seed)
   var expected: List<Text> = ["-", "-", "-"]
   if landed_with_kg(plan.ideal(), 1) is some(ideal_kg) {
     left_kg = List.filled_by(20, i => landed_with_kg(plan, i + 1)).filter_map(kg => kg)

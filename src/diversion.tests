@@ -1,14 +1,10 @@
-import random
 import vectors { vec3 }
 import ./flight
 import ./mission { Mission }
 import ./replay
 import ./recorded
-import ./samples
-
-const bela = 1
-const charu = 2
-const disha = 3
+import ./generated
+import ./samples { bela, charu, disha }
 
 // The flight with no errors is in its second hover from 972 s, and its final descent from 1,049 s.
 fn at_second(second: Int) -> Situation {
@@ -224,7 +220,7 @@ fn expect_best_route(plan: Mission, now: Situation, site: Int) {
 
 test "with any limit, the search finds as much fuel as trying every delay does" (seed: u16) {
   set_time_limit(120s)
-  plan = samples.invented_with_limits(seed).ideal()
+  plan = generated.invented_with_limits(seed).ideal()
   flown = flight.fly(plan, 1, 1)
   for fifth in 0..5 {
     expect_best_route(plan, flown.samples[flown.samples.size * fifth / 5].on_board, 1)
@@ -254,25 +250,6 @@ test "in the second example, the search finds as much fuel as trying every delay
   }
 }
 
-// A lander that sees its crater late, with little fuel to spare for either of two other sites. It
-// may prefer one, turn slowly, or come down too hard wherever it goes.
-fn hard_pressed(seed: Int) -> Mission {
-  var rng = random.new(seed), plan = recorded.plan("too-hard-a-landing")
-  plan.lander.fuel_kg = mission.Positive(F64(55 + rng.below(25)))
-  plan.lander.max_turn_deg_s = if rng.below(4) == 0 {
-    none
-  } else {
-    mission.TurnRate(2.0.powi(rng.below(6)))
-  }
-
-  if rng.below(2) == 0 { plan.final_descent_m_s = 1.0 }
-  plan.sites[0].hazards[0].visible_below_m = mission.Amount(F64(10 + rng.below(50)))
-  downrange_m = mission.Offset(F64(rng.below(1000)))
-  plan.sites.push(mission.Site { ..plan.sites[bela], name: "Charu", downrange_m })
-  if rng.below(2) == 0 { plan.preferred_site = "Charu" }
-  plan
-}
-
 // Returns whether each "can't afford" in the replay went on to blame the rehearsals.
 fn expect_refusals_explained(plan: Mission) -> List<Bool> {
   flown = flight.fly(plan, 1, 1)
@@ -299,13 +276,14 @@ test "a refusal blames the rehearsals just when an affordable route to any site 
   seed: u16,
 ) {
   set_time_limit(120s)
-  _ = expect_refusals_explained(hard_pressed(seed))
+  _ = expect_refusals_explained(generated.hard_pressed(seed))
 }
 
 test "hard-pressed landers are refused both for fuel alone and for their rehearsals" {
   set_time_limit(120s)
-  blames =
-    List.filled_by(100, seed => expect_refusals_explained(hard_pressed(seed))).flat_map(it => it)
+  blames = List
+    .filled_by(100, seed => expect_refusals_explained(generated.hard_pressed(seed)))
+    .flat_map(it => it)
   expect blames.count(it => it) >= 5 and blames.count(it => not it) >= 5
 }
 

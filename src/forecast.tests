@@ -1,6 +1,7 @@
 import vectors { vec3 }
 import ./flight
 import ./mission
+import ./generated
 import ./samples
 
 test "at any moment of a flight with no errors, the forecast is within 0.5 kg of what happens" {
@@ -74,7 +75,7 @@ fn is_delicate(plan: mission.Mission, later_phases: [mission.Phase], weight_n: F
 
 // Returns none if it didn't divert.
 fn compare(seed: Int) -> Comparison? {
-  plan = samples.invented(seed)
+  plan = generated.invented(seed)
   flown = flight.fly(plan, 1, 1)
   entry = try flown.log.last()
   :asked_to_divert(:accepted(route)) = entry.happening else return none
@@ -125,12 +126,12 @@ test "the delicate diversions that were found to be furthest out stay within the
 }
 
 test "delicate diversions whose later phases are beyond the throttle range are refused" {
-  expect flight.fly(samples.invented(each(43_552, 56_646)), 1, 1).ending.site == 0
+  expect flight.fly(generated.invented(each(43_552, 56_646)), 1, 1).ending.site == 0
 }
 
 test "a diversion that would only just graze the ground is refused" {
   // Its forecast once reached the ground, and the flight missed it and rose until the tank was dry.
-  expect flight.fly(samples.invented(12_438), 1, 1).ending.site == 0
+  expect flight.fly(generated.invented(12_438), 1, 1).ending.site == 0
 }
 
 test "a path is beyond a tilt limit if either of its ends is, or if it has to push downward" {

@@ -5,7 +5,8 @@ import ./diversion { Route }
 import ./flight { Flight }
 import ./mission { Amount, Mission }
 import ./outcome
-import ./samples { with_crater }
+import ./generated
+import ./samples { preferring, with_crater }
 import ./world { World }
 
 fn accepted_routes(flown: Flight) -> List<Route> {
@@ -261,7 +262,7 @@ test "no lander turns faster than its limit, or leaves a phase's tilt limit once
   seed: u16,
   is_noisy: Bool,
 ) {
-  var plan = samples.invented_with_limits(seed)
+  var plan = generated.invented_with_limits(seed)
   if is_noisy {
     plan.errors = mission.Errors { ..samples.example().errors, start_position_m: 5.0 }
   }
@@ -305,7 +306,7 @@ test "a lander that points away from the push that it wants burns at its lowest 
 // Flies an invented mission with limits, whose second site may have a crater too. Returns how many
 // times it diverted.
 fn expect_diversion_as_rehearsed(seed: Int) -> Int {
-  var plan = samples.invented_with_limits(seed)
+  var plan = generated.invented_with_limits(seed)
   other = plan.sites[1]
   plan.sites.push(mission.Site {
     ..other,
@@ -340,10 +341,6 @@ test "with any limit and no errors, the last diversion lands well, with just the
 test "many invented missions with limits do divert, and some twice" {
   counts = List.filled_by(100, seed => expect_diversion_as_rehearsed(seed))
   expect counts.count(it => it > 0) > 25 and counts.has(2)
-}
-
-fn preferring(plan: Mission, site: Int) -> Mission {
-  Mission { ..plan, preferred_site: plan.sites[site].name }
 }
 
 test "a preferred site that's too costly, or has no path, doesn't keep a lander over a hazard" {
@@ -385,52 +382,6 @@ test "a preferred site that was ruled out earlier is passed over, though it's ou
   expect pilot.helm.leg.site == 0
   for _ in 0..4 { fly_tick(edit pilot, edit world, [0], 0.0) }
   expect pilot.helm.leg.site == 1
-}
-
-// An invented mission with two more sites, any of which may have a crater, and a preferred site.
-fn invented_with_preference(seed: Int) -> Mission {
-  var rng = random.stream(seed, 2)
-  var plan = if seed % 2 == 0 { samples.invented(seed) } else { samples.invented_with_limits(seed) }
-  for name in ["Third", "Fourth"] {
-    plan.sites.push(mission.Site {
-      name,
-      downrange_m: mission.Offset(5.0 * 2.0.powi(rng.below(12))),
-      crossrange_m: mission.Crossrange(F64(rng.below(20))),
-      radius_m: 1.0,
-    })
-  }
-
-  first_seen_m = plan.sites[0].hazards[0].visible_below_m
-  for site in 1..4 {
-    if rng.below(3) > 0 { continue }
-    plan = with_crater(plan, site, Amount(first_seen_m * 2.0.powi(1 - rng.below(3))), radius_m: 1.0)
-  }
-
-  preferring(plan, 1 + rng.below(3))
-}
-
-// Two descents and a hover among four sites, near and far, which show their craters one by one.
-fn changing_its_mind(seed: Int) -> Mission {
-  var rng = random.new(seed), plan = samples.far_refuge(800.0).ideal()
-  plan.start.altitude_m = 200.0
-  plan.phases = plan.phases[1..]
-  plan.phases[0].seconds = 25
-  if seed % 4 == 0 { plan.phases[rng.below(3)].max_tilt_deg = 30.0 }
-  plan.errors.hazard_camera.range_m = 1e7
-  plan.sites = List.filled_by(4, site => mission.Site {
-    name: "site {site}",
-    downrange_m: mission.Offset(if site == 0 { 0.0 } else { 50.0 * 2.0.powi(rng.below(8)) }),
-    crossrange_m: mission.Crossrange(F64(50 * site)),
-    radius_m: 10.0,
-  })
-
-  var visible_below_m = 250.0
-  for site in 0..3 {
-    visible_below_m *= 0.3 + 0.7 * rng.float()
-    plan = with_crater(plan, site, Amount(visible_below_m), radius_m: 1.0)
-  }
-
-  preferring(plan, 1 + rng.below(2))
 }
 
 type Choice = preferred | dearer_preferred | another
@@ -515,24 +466,25 @@ test "a lander leaves only a ruled-out target, for the preferred site or else th
   seed: u16,
 ) {
   set_time_limit(120s)
-  _ = expect_choices_as_ruled(invented_with_preference(seed))
+  _ = expect_choices_as_ruled(generated.invented_with_preference(seed))
 }
 
 test "invented missions with a preferred site make every kind of choice, and some divert twice" {
   set_time_limit(120s)
-  flights = List.filled_by(100, seed => expect_choices_as_ruled(invented_with_preference(seed)))
+  flights =
+    List.filled_by(100, seed => expect_choices_as_ruled(generated.invented_with_preference(seed)))
   expect Choice.all.all(choice => flights.count(made => made.any(it => it.choice == choice)) >= 5)
   expect flights.any(it => it.size > 1)
 }
 
 test "an abandoned diversion's delay never binds the one that replaces it" (seed: u16) {
   set_time_limit(120s)
-  _ = expect_choices_as_ruled(changing_its_mind(seed))
+  _ = expect_choices_as_ruled(generated.changing_its_mind(seed))
 }
 
 test "landers that change their minds leave every kind of leg, and some do so three times" {
   set_time_limit(120s)
-  flights = List.filled_by(100, seed => expect_choices_as_ruled(changing_its_mind(seed)))
+  flights = List.filled_by(100, seed => expect_choices_as_ruled(generated.changing_its_mind(seed)))
   expect Replaced.all.all(kind => flights.count(made => made.any(it => it.replaced == kind)) >= 5)
   expect flights.count(made => made.size == 3) >= 5
 }

@@ -2,6 +2,7 @@ import ./flight { Flight }
 import ./mission
 import ./outcome
 import ./recorded
+import ./generated
 import ./samples { cells, risky }
 
 test "the report's totals and extremes are those of the trials flown one at a time" {
@@ -152,7 +153,7 @@ fn plain_columns(ranked: [Text]) -> List<Text> {
 test "for any mission, the fuel table gives a lost trial no credit for what it didn't burn" (
   seed: u16,
 ) {
-  plan = samples.invented_with_errors(seed)
+  plan = generated.invented_with_errors(seed)
   flights = List.filled_by(20, i => flight.fly(plan, 1, i + 1))
   ideal = flight.fly(plan.ideal(), 1, 1)
   var rows = List<List<Text>>()

@@ -1,5 +1,6 @@
 import ./campaign
 import ./mission { Amount, Mission }
+import ./generated
 import ./samples { with_crater }
 
 fn chance_at(plan: Mission, site: Int, trial: Int = 1) -> LastChance? {
@@ -83,7 +84,7 @@ test "a gauge that always reads too low leaves no chance, even at the very start
 test "for any mission, there's a last chance just when a hazard could really be escaped" (
   seed: u16,
 ) {
-  var plan = samples.invented(seed).without_hazards()
+  var plan = generated.invented(seed).without_hazards()
   plan.errors.fuel_gauge_kg = mission.Spread(plan.lander.fuel_kg / 4.0)
   plan.errors.start_velocity_m_s = 1.0
   chance = chance_at(plan, 1, seed)
