@@ -1,4 +1,4 @@
-import ./samples { degrees_between }
+import ./results { degrees_between }
 
 // With so few values, equal and opposite directions come up often.
 type Part = Int where -3 <= it <= 3

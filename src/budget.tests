@@ -2,7 +2,8 @@ import json
 import ./report
 import ./recorded
 import ./generated
-import ./samples { cells }
+import ./results { cells, has_landed }
+import ./samples
 
 fn labels(text: Str) -> List<Text> { text.lines()[5..].map(line => line.trim().cut_text("  ").0) }
 
@@ -118,12 +119,8 @@ test "there's no extra fuel to measure if the flight with no errors is lost" {
 
 // Returns none if the trial was lost.
 fn landed_with_kg(plan: Mission, number: Int) -> F64? {
-  ending = flight.fly(plan, 1, number).ending
-  if outcome.judge(plan, ending).outcome is :crashed | :out_of_fuel | :never_landed | :underground {
-    return none
-  }
-
-  ending.truth.fuel_kg
+  flown = flight.fly(plan, 1, number)
+  if has_landed(plan, flown) { flown.ending.truth.fuel_kg } else { none }
 }
 
 test "for any mission, extra fuel is measured only between flights that landed" (seed: u16) {

@@ -2,24 +2,12 @@
 import random
 import ./briefing { Leg }
 import ./diversion { Route }
-import ./flight { Flight }
+import ./flight
 import ./mission { Amount, Mission }
-import ./outcome
 import ./generated
+import ./results { accepted_routes, degrees_between, outcome_of }
 import ./samples { preferring, with_crater }
 import ./world { World }
-
-fn accepted_routes(flown: Flight) -> List<Route> {
-  flown.log.filter_map(entry => if entry.happening is :asked_to_divert(:accepted(route)) {
-    route
-  } else {
-    none
-  })
-}
-
-fn outcome_of(plan: Mission, flown: Flight) -> outcome.Outcome {
-  outcome.judge(plan, flown.ending).outcome
-}
 
 test "a hazard changes nothing until the camera can see it" {
   clear = samples.example().without_hazards()
@@ -280,7 +268,7 @@ test "no lander turns faster than its limit, or leaves a phase's tilt limit once
     ((_, earlier), (phase, direction)) = (ticks[i - 1], ticks[i])
     expect direction.length().is_near(1.0, 1e-12)
     if plan.lander.max_turn_deg_s is some(rate) {
-      expect samples.degrees_between(earlier, direction) <= rate / 4.0 + 1e-9
+      expect degrees_between(earlier, direction) <= rate / 4.0 + 1e-9
     }
 
     if plan.phases[phase].max_tilt_deg is some(limit) {

@@ -3,7 +3,8 @@ import ./mission
 import ./outcome
 import ./recorded
 import ./generated
-import ./samples { cells, risky }
+import ./results { cells, has_landed }
+import ./samples { risky }
 
 test "the report's totals and extremes are those of the trials flown one at a time" {
   var plan = risky()
@@ -130,10 +131,6 @@ test "a lander that runs dry has no figure for that phase, or for the one that i
   ]
   fuel_table = recorded.output("runs-dry-fuel-table")
   expect run(plan, 1, 1).contains(fuel_table)
-}
-
-fn has_landed(plan: Mission, flown: Flight) -> Bool {
-  outcome.judge(plan, flown.ending).outcome is :safe | :into_reserve | :off_site | :on_hazard
 }
 
 // A lost flight has a figure only for a phase that it got beyond with fuel in its tank. This is for

@@ -1,6 +1,5 @@
-// Missions for the tests to fly, and helpers for reading the results.
+// The examples, and fixed missions that are made from them.
 import ./mission { Amount, Hazard, Mission, Positive, Site }
-import ./moon { Vector }
 
 pub const example_json: Str = embed "../examples/kalpana.json"
 
@@ -84,17 +83,4 @@ pub fn too_light() -> Mission {
   plan.phases[1].to.altitude_m = 50.0
   plan.phases[2].to.altitude_m = 50.0
   plan
-}
-
-pub fn degrees_between(one: Vector, other: Vector) -> F64 {
-  one.cross(other).length().atan2(one.dot(other)).to_degrees()
-}
-
-// The rest of the report's first line that begins with this label, split into words.
-pub fn cells(report: Str, label: Str) -> List<Text> {
-  for line in report.lines() {
-    if line.trim().strip_prefix(label) is some(rest) { return rest.words().map(word => "{word}") }
-  }
-
-  panic("the report has no such line")
 }

@@ -1,6 +1,7 @@
 import vectors { vec2 }
 import ./outcome { Outcome, Touchdown }
-import ./samples { cells }
+import ./results { cells }
+import ./samples
 
 fn landing(site: Int, x: F64, y: F64, outcome: Outcome = :safe) -> Trial {
   var trial = campaign.fly_trial(samples.perfect(), 1, 1)

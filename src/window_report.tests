@@ -1,5 +1,6 @@
 import ./recorded
-import ./samples { cells }
+import ./results { cells }
+import ./samples
 
 fn trial_with(chance: LastChance?) -> Trial {
   Trial { ..campaign.fly_trial(samples.perfect(), 1, 1), last_chances: [chance, none, none] }
