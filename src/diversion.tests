@@ -4,9 +4,9 @@ import ./mission { Mission }
 import ./replay
 import ./recorded
 import ./generated
-import ./samples { bela, charu, disha }
+import ./samples { bela, charu, disha, far_sighted, final_descent_s, hovering_s }
 
-// The flight with no errors is in its second hover from 972 s, and its final descent from 1,049 s.
+// What's known on board at this second of the example, with no errors or hazards.
 fn at_second(second: Int) -> Situation {
   flight.fly(samples.perfect(), 1, 1).samples[second].on_board
 }
@@ -18,7 +18,7 @@ fn accepted_route(plan: Mission, now: Situation, sites: [Int]) -> Route {
 
 test "a diversion may use the fuel right down to the reserve, and no more" {
   var plan = samples.perfect()
-  now = at_second(980)
+  now = at_second(hovering_s)
   route = accepted_route(plan, now, [charu])
   plan.lander.reserve_kg = mission.Amount(route.fuel_left_kg)
   expect assess(Briefing(plan), now, [charu]) == :accepted(route)
@@ -27,23 +27,24 @@ test "a diversion may use the fuel right down to the reserve, and no more" {
 }
 
 test "a far site is affordable early, and too costly later" {
-  expect assess(Briefing(samples.perfect()), at_second(700), [disha]) is :accepted(_)
-  expect assess(Briefing(samples.perfect()), at_second(980), [disha]) is :too_costly(_, _)
+  braking = at_second(700)
+  expect assess(Briefing(samples.perfect()), braking, [disha]) is :accepted(_)
+  expect assess(Briefing(samples.perfect()), at_second(hovering_s), [disha]) is :too_costly(_, _)
 }
 
 test "the cheapest site is chosen, in whatever order they're listed" {
   sites = each([disha, charu, bela], [bela, disha, charu])
-  expect accepted_route(samples.perfect(), at_second(980), sites).leg.site == bela
-  expect assess(Briefing(samples.perfect()), at_second(980), []) == :no_path
+  expect accepted_route(samples.perfect(), at_second(hovering_s), sites).leg.site == bela
+  expect assess(Briefing(samples.perfect()), at_second(hovering_s), []) == :no_path
 }
 
 test "from the final descent the lander climbs back to the last gate, unless it's below the floor" {
-  expect accepted_route(samples.perfect(), at_second(1050), [bela]).leg.phase == 5
-  expect assess(Briefing(samples.perfect()), at_second(1055), [bela]) == :no_path
+  expect accepted_route(samples.perfect(), at_second(final_descent_s + 1), [bela]).leg.phase == 5
+  expect assess(Briefing(samples.perfect()), at_second(final_descent_s + 6), [bela]) == :no_path
 }
 
 test "an estimate that has gone wild is given no diversion" {
-  var now = at_second(980)
+  var now = at_second(hovering_s)
   now.estimate.velocity = vec3(each(F64.nan(), F64.infinity(), 1e200), 0.0, 0.0)
   expect assess(Briefing(samples.perfect()), now, [bela]) == :no_path
 }
@@ -75,7 +76,7 @@ test "a distant site may be reached up to an hour late, and no later" {
   plan.lander.specific_impulse_s = 10_000.0
   plan.lander.throttle.max_n = 1420.0  // It weighs 1,401 N, so it has little to push sideways with.
   plan.sites[disha].downrange_m = 2e5
-  now = at_second(980)
+  now = at_second(hovering_s)
   expect 1800.0 < accepted_route(plan, now, [disha]).leg.seconds_left() <= 3600.0 + 14.0 + 55.0
   plan.sites[disha].downrange_m = 1e6
   expect assess(Briefing(plan), now, [disha]) == :no_path
@@ -120,7 +121,7 @@ test "a cheap route that the engine can't finish doesn't hide a dearer one that 
 
 test "a leg is slowed until it fits the tilt limit of the phase whose gate it flies to" {
   var plan = samples.perfect()
-  now = at_second(1030)
+  now = at_second(final_descent_s - 19)
   free = accepted_route(plan, now, [bela])
   plan.phases[4].max_tilt_deg = 1.0
   expect accepted_route(plan, now, [bela]).leg == free.leg
@@ -134,7 +135,7 @@ test "a leg is slowed until it fits the tilt limit of the phase whose gate it fl
 test "a later phase that leans beyond its limit is no path, and hides no other gate" {
   var plan = samples.perfect()
   plan.phases[4].to.short_of_site_m = 100.0  // So this phase leans 37 degrees, and the last one 8.
-  now = at_second(900)
+  now = at_second(samples.vertical_descent_s + 28)
   plan.phases[4].max_tilt_deg = 30.0
   expect accepted_route(plan, now, [bela]).leg.phase == 4
   plan.phases[5].max_tilt_deg = 5.0
@@ -147,7 +148,7 @@ type Limit = turn | touchdown_tilt | first_phase
 test "any one limit brings a rehearsal, unless the route is already too costly" {
   var plan = samples.perfect()
   plan.lander.max_sink_m_s = 0.9  // Its final descent is at 1 m/s.
-  now = at_second(980)
+  now = at_second(hovering_s)
   expect assess(Briefing(plan), now, [bela]) is :accepted(_)
   too_far = assess(Briefing(plan), now, [disha])
   match each(Limit.all) {
@@ -288,8 +289,7 @@ test "hard-pressed landers are refused both for fuel alone and for their rehears
 }
 
 test "a rehearsal that lands well, but uses the reserve, hasn't failed" {
-  var plan = samples.with_crater(samples.perfect(), 0, 29_800.0)
-  plan.errors.hazard_camera.range_m = 1e7
+  var plan = samples.with_crater(far_sighted(samples.perfect()), 0, 29_800.0)
   plan.lander.max_turn_deg_s = 10.0
   plan.sites.truncate(2)
   now = at_second(flight.fly(plan, 1, 1).log[0].second)

@@ -2,7 +2,7 @@
 import random { Rng }
 import ./mission { Amount, Gate, Lander, Mission, Offset, Phase, Positive, Site, Speed }
 import ./recorded
-import ./samples { bela, preferring, with_crater }
+import ./samples { bela, far_sighted, preferring, with_crater }
 
 fn between(edit rng: Rng, low: F64, high: F64) -> F64 { low + (high - low) * rng.float() }
 
@@ -142,12 +142,11 @@ pub fn invented_with_preference(seed: Int) -> Mission {
 
 // Two descents and a hover among four sites, near and far, which show their craters one by one.
 pub fn changing_its_mind(seed: Int) -> Mission {
-  var rng = random.new(seed), plan = samples.far_refuge(800.0).ideal()
+  var rng = random.new(seed), plan = far_sighted(samples.far_refuge(800.0)).ideal()
   plan.start.altitude_m = 200.0
   plan.phases = plan.phases[1..]
   plan.phases[0].seconds = 25
   if seed % 4 == 0 { plan.phases[rng.below(3)].max_tilt_deg = 30.0 }
-  plan.errors.hazard_camera.range_m = 1e7
   plan.sites = List.filled_by(4, site => Site {
     name: "site {site}",
     downrange_m: Offset(if site == 0 { 0.0 } else { 50.0 * 2.0.powi(rng.below(8)) }),

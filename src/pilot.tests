@@ -6,7 +6,7 @@ import ./flight
 import ./mission { Amount, Mission }
 import ./generated
 import ./results { accepted_routes, degrees_between, outcome_of }
-import ./samples { preferring, with_crater }
+import ./samples { far_sighted, hovering_s, preferring, with_crater }
 import ./world { World }
 
 test "a hazard changes nothing until the camera can see it" {
@@ -61,8 +61,8 @@ test "with no errors, an accepted diversion lands on its site with the fuel that
   y: Step,
   reserve_kg: Reserve,
 ) {
-  var plan = with_crater(samples.perfect(), 0, Amount(7.0 * 2.0.powi(height)), radius_m: 0.1)
-  plan.errors.hazard_camera.range_m = 1e7
+  var plan =
+    with_crater(far_sighted(samples.perfect()), 0, Amount(7.0 * 2.0.powi(height)), radius_m: 0.1)
   plan.lander.reserve_kg = Amount(F64(reserve_kg))
   plan.sites[1].downrange_m = mission.Offset(F64(x) * 2.0.powi(distance))
   plan.sites[1].crossrange_m = mission.Crossrange(F64(y) * 2.0.powi(distance))
@@ -151,7 +151,7 @@ test "a sensor's errors change nothing in a flight before its first reading" (
 }
 
 test "a pilot that was refused keeps asking, even once the hazard is out of sight" {
-  var (pilot, world) = flown_for(samples.perfect(), 980)
+  var (pilot, world) = flown_for(samples.perfect(), hovering_s)
   for _ in 0..4 { fly_tick(edit pilot, edit world, [0], -30.0) }
   expect pilot.helm.leg.site == 0 and pilot.log[1].happening is :asked_to_divert(:too_costly(_, _))
   for _ in 0..4 { fly_tick(edit pilot, edit world, [], 0.0) }
@@ -209,16 +209,14 @@ fn Spot.site(self, number: Int) -> mission.Site {
 test "however sites and hazards overlap, a lander that sees them all in time lands clear" (
   spots: [Spot; 3],
 ) {
-  var plan = samples.perfect()
-  plan.errors.hazard_camera.range_m = 1e7
+  var plan = far_sighted(samples.perfect())
   charu = plan.sites[2]  // It's affordable, and beyond the reach of any of these craters.
   plan.sites = List.filled_by(3, i => spots[i].site(i)) + [charu]
   expect outcome_of(plan, flight.fly(plan, 1, 1)) == :safe
 }
 
 test "a diversion from high up burns what was predicted, even close to full throttle" {
-  var plan = with_crater(samples.perfect(), 0, 28_672.0)
-  plan.errors.hazard_camera.range_m = 1e7
+  var plan = with_crater(far_sighted(samples.perfect()), 0, 28_672.0)
   plan.sites = [
     plan.sites[0],
     mission.Site { ..plan.sites[1], downrange_m: 18_432.0, crossrange_m: 0.0 },
@@ -354,7 +352,9 @@ test "a preferred site that was refused is taken at the next hazard, and not bef
   var plan = preferring(samples.perfect(), 2)
   plan.sites[3].downrange_m = 180.0  // So Disha is next to Bela, and cheaper than Charu.
   plan.sites[3].crossrange_m = 90.0
-  var (pilot, world) = flown_for(plan, 1020)
+
+  // Halfway through the slow descent, a gauge that's 12 kg low can afford Bela, but not Charu.
+  var (pilot, world) = flown_for(plan, samples.slow_descent_s + 26)
   for _ in 0..4 { fly_tick(edit pilot, edit world, [0], -12.0) }
   expect pilot.helm.leg.site == 1
   for _ in 0..8 { fly_tick(edit pilot, edit world, [], 0.0) }
@@ -365,7 +365,7 @@ test "a preferred site that was refused is taken at the next hazard, and not bef
 }
 
 test "a preferred site that was ruled out earlier is passed over, though it's out of sight" {
-  var (pilot, world) = flown_for(preferring(samples.perfect(), 2), 980)
+  var (pilot, world) = flown_for(preferring(samples.perfect(), 2), hovering_s)
   for _ in 0..4 { fly_tick(edit pilot, edit world, [2], 0.0) }
   expect pilot.helm.leg.site == 0
   for _ in 0..4 { fly_tick(edit pilot, edit world, [0], 0.0) }

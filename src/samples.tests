@@ -7,18 +7,27 @@ pub fn example() -> Mission {
   mission.parse(example_json) catch e { panic("{e}") }
 }
 
-// The sites of both examples.
-pub const asha = 0
-pub const bela = 1
-pub const charu = 2
-pub const disha = 3
-
 const limited_json: Str = embed "../examples/kalpana-limited.json"
 
 // The second example, which has limits on tilt and turning.
 pub fn limited() -> Mission {
   mission.parse(limited_json) catch e { panic("{e}") }
 }
+
+// The sites of both examples.
+pub const asha = 0
+pub const bela = 1
+pub const charu = 2
+pub const disha = 3
+
+// The seconds at which the example's last three phases begin, and its final descent.
+pub const vertical_descent_s = 872
+pub const second_hover_s = 972
+pub const slow_descent_s = 994
+pub const final_descent_s = 1049
+
+// With no errors, the lander can now afford Bela or Charu with over 16 kg to spare, but not Disha.
+pub const hovering_s = second_hover_s + 8
 
 // The example, with no errors or hazards.
 pub fn perfect() -> Mission { example().ideal() }
@@ -51,6 +60,12 @@ pub fn with_crater(
   radius_m: Positive = 20.0,
 ) -> Mission {
   plan.sites[site].hazards.push(Hazard { name: "a crater", radius_m, visible_below_m })
+  plan
+}
+
+// Its hazard camera sees any distance over the ground.
+pub fn far_sighted(take plan: Mission) -> Mission {
+  plan.errors.hazard_camera.range_m = 1e7
   plan
 }
 

@@ -1,15 +1,15 @@
 import ./campaign
 import ./mission { Amount, Mission }
 import ./generated
-import ./samples { with_crater }
+import ./samples { far_sighted, with_crater }
 
 fn chance_at(plan: Mission, site: Int, trial: Int = 1) -> LastChance? {
   last_chance(Briefing(plan), flight.fly(plan, 1, trial), site)
 }
 
 test "a hazard that's seen at the last chance is escaped, and one that's seen just after isn't" {
-  var plan = each(samples.example(), samples.limited()).without_hazards()
-  plan.errors.hazard_camera.range_m = 1e7  // With limits, Disha's last chance is kilometers out.
+  // With limits, Disha's last chance is kilometers out.
+  var plan = far_sighted(each(samples.example(), samples.limited())).without_hazards()
   plan.sites = [plan.sites[0], plan.sites[each(1, 2, 3)]]
   trial = each(1..=3)
   chance = chance_at(plan, 1, trial) else panic("every site is affordable at first")
@@ -70,10 +70,9 @@ test "a site next door is affordable with the gauge only just above the reserve"
 
 test "a gauge that always reads too low leaves no chance, even at the very start" {
   // The margin is just over 1 kg, and this trial's gauge reads several kg low.
-  var plan = samples.perfect()
+  var plan = far_sighted(samples.perfect())
   plan.lander.reserve_kg = 41.0
   plan.errors.fuel_gauge_kg = 10.0
-  plan.errors.hazard_camera.range_m = 1e7
   plan.sites.truncate(2)
   trial = 2
   expect flight.fly(with_crater(plan, 0, 1e7), 1, trial).ending.site == 0
