@@ -228,17 +228,36 @@ test "with any limit, the search finds as much fuel as trying every delay does" 
   }
 }
 
-test "a route that the forecast can afford is too costly if its rehearsal uses the reserve" {
+// A mission whose reserve is this much more than a rehearsed route to Bela leaves, though the
+// forecast can afford that route.
+fn short_in_rehearsal(now: Situation, short_kg: F64) -> (Mission, Route) {
   var plan = samples.perfect()
   plan.lander.max_turn_deg_s = 10.0  // So it overshoots the first hover, which costs fuel.
-  now = at_second(100)
+  plan.sites.truncate(2)
   route = accepted_route(plan, now, [bela])
-  plan.lander.reserve_kg = mission.Amount(route.fuel_left_kg)
-  expect assess(Briefing(plan), now, [bela]) == :accepted(route)
-  plan.lander.reserve_kg = mission.Amount(route.fuel_left_kg + 1e-9)
-  expect assess(Briefing(plan), now, [bela]) == :too_costly(route, :fuel_alone)
+  plan.lander.reserve_kg = mission.Amount(route.fuel_left_kg + short_kg)
   expect fuel_at_touchdown_kg(Briefing(plan), now.estimate, now.gauge_kg, route.leg) is some(kg)
     and kg > plan.lander.reserve_kg
+  (plan, route)
+}
+
+test "a route that the forecast can afford is too costly if its rehearsal uses the reserve" {
+  now = at_second(100)  // early in the rough braking
+  (just_enough, route) = short_in_rehearsal(now, 0.0)
+  expect assess(Briefing(just_enough), now, [bela]) == :accepted(route)
+  (just_short, _) = short_in_rehearsal(now, 1e-9)
+  expect assess(Briefing(just_short), now, [bela]) == :too_costly(route, :fuel_alone)
+}
+
+fn with_early_crater(plan: Mission) -> Mission {
+  samples.with_crater(far_sighted(plan), samples.asha, 29_800.0)
+}
+
+test "a rehearsal that lands well, but uses the reserve, hasn't failed" {
+  seen_s = flight.fly(with_early_crater(samples.perfect()), 1, 1).log[0].second
+  (plan, _) = short_in_rehearsal(at_second(seen_s), 0.01)
+  text = replay.replay(with_early_crater(plan), 1, 1, 7200)
+  expect text.contains("can't afford Bela (predicted margin -0.01 kg)\n")
 }
 
 test "in the second example, the search finds as much fuel as trying every delay does" {
@@ -286,16 +305,4 @@ test "hard-pressed landers are refused both for fuel alone and for their rehears
     .filled_by(100, seed => expect_refusals_explained(generated.hard_pressed(seed)))
     .flat_map(it => it)
   expect blames.count(it => it) >= 5 and blames.count(it => not it) >= 5
-}
-
-test "a rehearsal that lands well, but uses the reserve, hasn't failed" {
-  var plan = samples.with_crater(far_sighted(samples.perfect()), 0, 29_800.0)
-  plan.lander.max_turn_deg_s = 10.0
-  plan.sites.truncate(2)
-  now = at_second(flight.fly(plan, 1, 1).log[0].second)
-  route = accepted_route(plan, now, [bela])
-  plan.lander.reserve_kg = mission.Amount(route.fuel_left_kg + 0.01)
-  expect fuel_at_touchdown_kg(Briefing(plan), now.estimate, now.gauge_kg, route.leg) is some(kg)
-    and kg > plan.lander.reserve_kg
-  expect replay.replay(plan, 1, 1, 7200).contains("can't afford Bela (predicted margin -0.01 kg)\n")
 }
