@@ -4,6 +4,9 @@ import ./mission { Amount, Gate, Lander, Mission, Offset, Phase, Positive, Site,
 import ./recorded
 import ./samples { bela, far_sighted, preferring, with_crater }
 
+// A power of two, for a test's parameter whose sizes range widely.
+pub type Doubling = Int where 0 <= it <= 12
+
 fn between(edit rng: Rng, low: F64, high: F64) -> F64 { low + (high - low) * rng.float() }
 
 // Each power of ten is as likely as the next.

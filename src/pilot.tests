@@ -4,8 +4,8 @@ import ./briefing { Leg }
 import ./diversion { Route }
 import ./flight
 import ./mission { Amount, Mission }
-import ./generated
-import ./results { accepted_routes, degrees_between, outcome_of }
+import ./generated { Doubling }
+import ./results { accepted_routes, outcome_of }
 import ./samples { far_sighted, hovering_s, preferring, with_crater }
 import ./world { World }
 
@@ -48,7 +48,6 @@ test "the pilot goes by its gauge, so a gauge that reads high can cost the reser
   }
 }
 
-type Doubling = Int where 0 <= it <= 12
 type Step = Int where -10 <= it <= 10
 
 // A reserve of 1 kg covers the forecast's error, so the engine burns all the way down.
@@ -103,51 +102,6 @@ fn fly_tick(edit pilot: Pilot, edit world: World, unsafe_sites: [Int], gauge_err
   _ = world.advance(pilot.steer())
   readings = world.measure()
   pilot.observe(Readings { ..readings, unsafe_sites, fuel_kg: readings.fuel_kg + gauge_error_kg })
-}
-
-type Instrument = altimeter | velocimeter | terrain_camera
-
-fn Instrument.fitted(self, take plan: Mission, sensor: mission.Sensor) -> Mission {
-  match self {
-    :altimeter => plan.errors.altimeter_m = sensor
-    :velocimeter => plan.errors.velocimeter_m_s = sensor
-    :terrain_camera => plan.errors.terrain_camera_m = sensor
-  }
-
-  plan
-}
-
-fn Instrument.is_in(self, readings: Readings) -> Bool {
-  match self {
-    :altimeter => readings.altitude_m is not none
-    :velocimeter => readings.velocity is not none
-    :terrain_camera => readings.ground_position is not none
-  }
-}
-
-// Flies with a perfect sensor and a flawed one side by side. Its range is from 0 to 4,095 m.
-test "a sensor's errors change nothing in a flight before its first reading" (
-  instrument: Instrument,
-  bias: mission.Spread,
-  noise: mission.Spread,
-  range: Doubling,
-  seed: u16,
-) {
-  below_m = Amount(2.0.powi(range) - 1.0)
-  perfect = instrument.fitted(samples.example(), mission.Sensor { below_m })
-  flawed = instrument.fitted(samples.example(), mission.Sensor { bias, noise, below_m })
-  var world = World(perfect, random.new(seed)), pilot = Pilot(Briefing(perfect))
-  var other_world = World(flawed, random.new(seed)), other_pilot = Pilot(Briefing(flawed))
-  for _ in 0..Briefing(perfect).tick_limit() {
-    _ = world.advance(pilot.steer())
-    _ = other_world.advance(other_pilot.steer())
-    expect other_world.state == world.state
-    readings = world.measure()
-    if world.state.altitude_m() <= 0.0 or instrument.is_in(readings) { break }
-    pilot.observe(readings)
-    other_pilot.observe(other_world.measure())
-    expect other_pilot.situation() == pilot.situation() and other_pilot.log == pilot.log
-  }
 }
 
 test "a pilot that was refused keeps asking, even once the hazard is out of sight" {
@@ -241,51 +195,6 @@ test "with no errors, a diversion ends in a safe landing, whatever the engine an
       expect outcome_of(plan, flown) == :safe
       expect flown.ending.truth.fuel_kg.is_near(route.fuel_left_kg, 0.5)
     }
-  }
-}
-
-test "no lander turns faster than its limit, or leaves a phase's tilt limit once it's within it" (
-  seed: u16,
-  is_noisy: Bool,
-) {
-  var plan = generated.invented_with_limits(seed)
-  if is_noisy {
-    plan.errors = mission.Errors { ..samples.example().errors, start_position_m: 5.0 }
-  }
-
-  var world = World(plan, random.new(seed)), pilot = Pilot(Briefing(plan))
-  var ticks = List<(Int, moon.Vector)>()
-  while world.state.altitude_m() > 0.0 and ticks.size < 8000 {
-    command = pilot.steer()
-    ticks.push((min(pilot.helm.leg.phase, plan.phases.size - 1), command.direction))
-    _ = world.advance(command)
-    pilot.observe(world.measure())
-  }
-
-  for i in 1..ticks.size {
-    ((_, earlier), (phase, direction)) = (ticks[i - 1], ticks[i])
-    expect direction.length().is_near(1.0, 1e-12)
-    if plan.lander.max_turn_deg_s is some(rate) {
-      expect degrees_between(earlier, direction) <= rate / 4.0 + 1e-9
-    }
-
-    if plan.phases[phase].max_tilt_deg is some(limit) {
-      least_upward = limit.to_radians().cos() - 1e-12
-      expect earlier.z < least_upward or direction.z >= least_upward
-    }
-  }
-}
-
-test "a lander that points away from the push that it wants burns at its lowest throttle" {
-  // From a hover, it's asked to drop faster than it would fall.
-  var plan = samples.far_refuge(800.0).ideal()
-  plan.lander.max_turn_deg_s = 20.0
-  plan.phases[1].seconds = 20
-  flown = flight.fly(plan, 1, 1)
-  for second in 0..4 {
-    sample = flown.samples[12 + second]
-    expect sample.thrust_n == 800.0
-    expect sample.direction.z.acos().to_degrees().is_near(5.0 + 20.0 * F64(second), 1e-6)
   }
 }
 
