@@ -1,7 +1,7 @@
 // A slow model of which site a lander diverts to, and when it gets there, over whole flights.
 import ./briefing { Briefing, Leg, Situation }
 import ./diversion { Route }
-import ./flight
+import ./flight { Flight }
 import ./generated
 import ./mission { Mission }
 
@@ -15,64 +15,68 @@ data Decision { choice: Choice, replaced: Replaced }
 // A gate, and the seconds at which it will be reached and at which it would be on time.
 data Timetable { site: Int, phase: Int, arrival: Int, due: Int }
 
-fn Timetable.leg(self, briefing: Briefing, seconds_left: Int) -> Leg {
-  Leg { ..briefing.leg(@site, @phase), ticks_left: 4 * max(seconds_left, 0) }
+// The final descent has no set length.
+fn length_s(plan: Mission, phase: Int) -> Int {
+  if phase < plan.phases.size { plan.phases[phase].seconds } else { 0 }
 }
 
-// Goes through a flight second by second with a timetable of its own, asks about each site by
-// itself, and expects the target and the timing that the rules give.
-fn expect_choices_as_ruled(plan: Mission) -> List<Decision> {
+// A whole phase that begins at this second.
+fn Timetable.new(plan: Mission, site: Int, phase: Int, second: Int) -> Timetable {
+  due = second + length_s(plan, phase)
+  Timetable { site, phase, arrival: due, due }
+}
+
+fn Timetable.after_diverting(self, plan: Mission, leg: Leg, second: Int) -> Timetable {
+  Timetable {
+    site: leg.site,
+    phase: leg.phase,
+    arrival: second + leg.ticks_left / 4,
+    due: max(@due, second) + if leg.phase > @phase { length_s(plan, leg.phase) } else { 0 },
+  }
+}
+
+// What would be left of this leg, if it had never been delayed.
+fn Timetable.leg_on_time(self, second: Int) -> Leg {
+  Leg { site: @site, phase: @phase, ticks_left: 4 * max(@due - second, 0) }
+}
+
+fn Timetable.standing(self, second: Int) -> Replaced {
+  if @arrival == @due { :on_time } else if second < @due { :delayed } else { :overdue }
+}
+
+fn is_ruled_out(flown: Flight, site: Int, second: Int) -> Bool {
+  flown.log.any(entry => entry.second <= second and entry.happening == :saw_hazard(site))
+}
+
+// Asks about each of these sites by itself, and picks the route that the rules give.
+fn ruled_route(plan: Mission, now: Situation, sites: [Int]) -> (Route, Choice)? {
   briefing = Briefing(Mission { ..plan, preferred_site: none })
+  var routes = List<Route>()
+  for site in sites {
+    if diversion.assess(briefing, now, [site]) is :accepted(route) { routes.push(route) }
+  }
+
+  cheapest = try routes.min_by(route => -route.fuel_left_kg)
+  preferred = routes.first_where(route => plan.sites[route.leg.site].name == plan.preferred_site)
+    else return (cheapest, :another)
+  (preferred, if preferred == cheapest { :preferred } else { :dearer_preferred })
+}
+
+// Goes through a flight second by second, and expects the target and the timing that the rules
+// give.
+fn expect_choices_as_ruled(plan: Mission) -> List<Decision> {
   flown = flight.fly(plan, 1, 1)
-  lengths = plan.phases.map(phase => Int(phase.seconds)) + [0]
-  var decisions = List<Decision>(), is_ruled_out = [false; 4]
-  var gate = Timetable { site: 0, phase: 0, arrival: lengths[0], due: lengths[0] }
+  sites = List.filled_by(plan.sites.size, site => site)
+  var decisions = List<Decision>(), gate = Timetable(plan, 0, 0, 0)
   for second in 1..flown.samples.size {
-    for entry in flown.log {
-      if entry.second == second and entry.happening is :saw_hazard(site) {
-        is_ruled_out[site] = true
-      }
-    }
-
-    if second == gate.arrival {
-      due = second + lengths[gate.phase + 1]
-      gate = Timetable { ..gate, phase: gate.phase + 1, arrival: due, due }
-    }
-
-    // Each site is asked about from a leg that was never delayed.
     on_board = flown.samples[second].on_board
-    now = Situation { ..on_board, leg: gate.leg(briefing, gate.due - second) }
-    var routes = List<Route>()
-    for site in 0..4 {
-      if not is_ruled_out[gate.site] or is_ruled_out[site] { continue }
-      if diversion.assess(briefing, now, [site]) is :accepted(route) { routes.push(route) }
-    }
-
-    cheapest = routes.min_by(route => -route.fuel_left_kg)
-    preferred = routes.first_where(route => plan.sites[route.leg.site].name == plan.preferred_site)
-    if (preferred?.leg else cheapest?.leg) is some(leg) {
-      decisions.push(Decision {
-        choice: if preferred is none {
-          :another
-        } else if preferred == cheapest {
-          :preferred
-        } else {
-          :dearer_preferred
-        },
-        replaced: if gate.arrival == gate.due {
-          :on_time
-        } else if second < gate.due {
-          :delayed
-        } else {
-          :overdue
-        },
-      })
-
-      gate = Timetable {
-        site: leg.site,
-        phase: leg.phase,
-        arrival: second + leg.ticks_left / 4,
-        due: max(gate.due, second) + if leg.phase > gate.phase { lengths[leg.phase] } else { 0 },
+    if second == gate.arrival { gate = Timetable(plan, gate.site, gate.phase + 1, second) }
+    if is_ruled_out(flown, gate.site, second) {
+      now = Situation { ..on_board, leg: gate.leg_on_time(second) }
+      others = sites.filter(site => not is_ruled_out(flown, site, second))
+      if ruled_route(plan, now, others) is some((route, choice)) {
+        decisions.push(Decision { choice, replaced: gate.standing(second) })
+        gate = gate.after_diverting(plan, route.leg, second)
       }
     }
 
