@@ -1,7 +1,7 @@
 import json
-import ./report
-import ./recorded
 import ./generated
+import ./recorded
+import ./report
 import ./results { cells, has_landed }
 import ./samples
 

@@ -1,9 +1,9 @@
 import vectors { vec3 }
 import ./flight
-import ./mission { Mission }
-import ./replay
-import ./recorded
 import ./generated
+import ./mission { Mission }
+import ./recorded
+import ./replay
 import ./samples { bela, charu, disha, far_sighted, final_descent_s, hovering_s }
 
 // What's known on board at this second of the example, with no errors or hazards.

@@ -1,7 +1,7 @@
 import vectors { vec3 }
 import ./flight
-import ./mission
 import ./generated
+import ./mission
 import ./samples
 
 test "at any moment of a flight with no errors, the forecast is within 0.5 kg of what happens" {

@@ -1,8 +1,8 @@
 import ./flight { Flight }
+import ./generated
 import ./mission
 import ./outcome
 import ./recorded
-import ./generated
 import ./results { cells, has_landed }
 import ./samples { risky }
 

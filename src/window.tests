@@ -1,6 +1,6 @@
 import ./campaign
-import ./mission { Amount, Mission }
 import ./generated
+import ./mission { Amount, Mission }
 import ./samples { far_sighted, with_crater }
 
 fn chance_at(plan: Mission, site: Int, trial: Int = 1) -> LastChance? {
