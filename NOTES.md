@@ -28,7 +28,6 @@
 ### Diverting
 - The hazard camera is read once a second, from 1 s on, so no diversion or last chance comes sooner. One hazard seen rules out its whole site for the rest of the flight, and any other site that it reaches into, even a large one whose center is clear. Sites may overlap.
 - A diversion never reaches its gate sooner than on time, or more than an hour later. On time for this phase's gate is when it was due without the delay of any unfinished diversion, or now if that has passed. The next gate is on time that next phase's length later. Once a diversion has reached its gate, the later phases keep their full lengths.
-- A diversion flies to the gate of this phase or the next, above the new site. From the final descent it goes back up to the last gate.
 - A route that fails the check on the floor or the throttle range doesn't hide another gate or site that passes, and the search doesn't give up on slower legs, however many rehearsals have failed. But a slower leg is never tried just to lighten the lander for a later phase.
 - A diversion has no path if its final descent is still unsteady after ten minutes, or if the lander's lowest throttle exceeds its weight and slows it below 0.2 m/s there.
 - A rehearsal is held to the floor at the end of each quarter second. It runs dry, and is given up, just as a flight would. One that lands well but uses the reserve is too costly, and a replay doesn't count it as failed.
